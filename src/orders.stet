@@ -1,0 +1,23 @@
+// What an order asks for, and the answers that it can get.
+
+// An order's or a lot's position in the plan. Every chain visits its lots in the order of their
+// ids.
+pub type OrderId = distinct Size
+pub type LotId = distinct Size
+
+// How many orders have taken boxes from a lot.
+pub type Version = Size
+pub type Quantity = Int where it >= 1
+
+// The boxes that an order wants from one lot, and the version of that lot which it's based on.
+pub data Line { lot: LotId, boxes: Quantity, version: Version }
+
+// Orders wait for each other along their chains. They can't deadlock, as they all go the same way.
+pub data Order { id: OrderId, shade: Text, lines: List<Line> }
+  where lines.size > 0, every i in 1..lines.size { lines[i - 1].lot < lines[i].lot }
+
+// Why a lot can't fill its line of an order.
+pub type Refusal = outdated(read: Version, current: Version) | wrong_shade | short(has: Int)
+
+// A committed order comes `after` the orders that made the versions which it read.
+pub type Verdict = committed(after: List<OrderId>) | rejected(lot: LotId, reason: Refusal)

@@ -1,0 +1,41 @@
+// The rule for taking boxes from one lot.
+import ./orders { Line, Refusal, Version }
+
+pub type Lot { pub readonly shade: Text, pub readonly boxes: Int, pub readonly version: Version }
+  // No count falls below zero.
+  claim @boxes >= 0
+
+Lot is Equal
+
+pub type Count = Int where it >= 0
+
+pub fn Lot.new(shade: Str, boxes: Count) -> Lot { Lot { shade, boxes, version: 0 } }
+
+pub spec fn Lot.can_fill(self, shade: Str, line: Line) -> Bool {
+  line.version == @version and shade == @shade and line.boxes <= @boxes
+}
+
+// Returns why this lot can't fill the line of an order for `shade`, or none if it can.
+pub fn Lot.refusal(self, shade: Str, line: Line) -> Refusal? {
+  claim (result is none) == @can_fill(shade, line)
+  claim match result {
+    some(:outdated(read, current)) =>
+      read == line.version and current == @version and read != current
+    some(:wrong_shade) => shade != @shade
+    some(:short(has)) => has == @boxes and has < line.boxes
+    none => true
+  }
+
+  if shade != @shade { return :wrong_shade }
+  if line.version != @version { return :outdated(line.version, @version) }
+  if line.boxes > @boxes { return :short(@boxes) }
+  none
+}
+
+pub fn Lot.fill(edit self, shade: Str, line: Line) {
+  proved require @can_fill(shade, line)
+  claim @boxes == old @boxes - line.boxes and @version == old @version + 1 and @shade == old @shade
+
+  @boxes -= line.boxes
+  @version += 1
+}
