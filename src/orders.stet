@@ -21,3 +21,13 @@ pub type Refusal = outdated(read: Version, current: Version) | wrong_shade | sho
 
 // A committed order comes `after` the orders that made the versions which it read.
 pub type Verdict = committed(after: List<OrderId>) | rejected(lot: LotId, reason: Refusal)
+
+// An order on its way out. It has reached line `step`, and has gathered the orders in `after`.
+pub data Ticket { order: Frozen<Order>, step: Size, after: List<OrderId> }
+  where step < order.lines.size
+
+pub fn Ticket.new(take order: Order) -> Ticket {
+  Ticket { order: Frozen.of(order), step: 0, after: [] }
+}
+
+pub fn Ticket.line(self) -> Line { @order.lines[@step] }

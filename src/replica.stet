@@ -1,0 +1,119 @@
+// The rules that one replica of one lot follows.
+//
+// On an order's way out, the replica checks it and holds the lot for it. On the way back, it learns
+// the verdict and lets the lot go. Any message may be repeated, so it remembers every verdict.
+import ./orders { OrderId, Ticket, Verdict }
+import ./stock { Lot }
+
+pub type Replica {
+  pub readonly lot: Lot,
+  pub readonly last_taker: OrderId? = none,  // The order that made the lot's current version.
+  pub readonly held: Ticket? = none,
+  pub readonly verdicts: Map<OrderId, Verdict> = Map(),
+  waiting: Map<OrderId, Ticket> = Map(),  // The orders behind the held one, as they arrived.
+}
+  // An order that was let through can still be filled, however long its verdict takes.
+  claim if @held is some(ticket) { @lot.can_fill(ticket.order.shade, ticket.line()) }
+  // An order that has its verdict can't take boxes again.
+  claim if @held is some(ticket) { not @verdicts.has(ticket.order.id) }
+
+pub type Response =
+  | pass(Ticket)  // The lot is now held for the order, which goes on with this ticket.
+  | wait
+  | answer(Verdict)
+
+pub fn Replica.new(take lot: Lot) -> Replica { Replica { lot } }
+
+pub fn Replica.is_held_for(self, id: OrderId) -> Bool {
+  @held is some(ticket) and ticket.order.id == id
+}
+
+// Checks an order on its way out.
+pub fn Replica.offer(edit self, ticket: Ticket) -> Response {
+  spec id = ticket.order.id
+  spec is_new = not (old @verdicts).has(id) and not (old self).is_held_for(id)
+
+  // Nothing is taken on the way out, no hold is broken, and no verdict changes.
+  claim @lot == old @lot and @last_taker == old @last_taker
+  claim @held == if result is :pass(onward) { some(onward) } else { old @held }
+  claim every other, verdict in old @verdicts { @verdicts.get(other) == verdict }
+
+  // An order passes exactly when the lot is free and can fill it. It gathers the last taker.
+  claim (result is :pass(_))
+    == (is_new and old @held is none and @lot.can_fill(ticket.order.shade, ticket.line()))
+  claim if result is :pass(onward) {
+    onward.order == ticket.order
+      and onward.step == ticket.step
+      and (if @last_taker is some(taker) { onward.after.has(taker) })
+      and every earlier in ticket.after { onward.after.has(earlier) }
+  }
+
+  claim if is_new and ticket.line().version < @lot.version { result is :answer(:rejected(_, _)) }
+  claim if (old @verdicts).get(id) is some(verdict) { result == :answer(verdict) }
+
+  if @verdicts.get(ticket.order.id) is some(verdict) { return :answer(verdict) }
+  if @is_held_for(ticket.order.id) { return :wait }
+
+  line = ticket.line()
+  if line.version > @lot.version {
+    // The order read the lot from a replica that has already heard that the held order committed.
+    if @held is none {
+      panic("a lot has a version that one of its replicas never let through")
+    }
+
+    return @queue(ticket)
+  }
+
+  // Each reason lasts, so a replica that takes over from this one can't let the order through.
+  // That's why an order waits for the held one, and isn't rejected for overlapping it.
+  if @lot.refusal(ticket.order.shade, line) is some(reason) {
+    @verdicts[ticket.order.id] = :rejected(line.lot, reason)
+    return :answer(:rejected(line.lot, reason))
+  }
+
+  if @held is not none { return @queue(ticket) }
+
+  var after = ticket.after
+  if @last_taker is some(taker) { after.push_unique(taker) }
+  onward = Ticket { ..ticket, after }
+  @held = onward
+  :pass(onward)
+}
+
+fn Replica.queue(edit self, take ticket: Ticket) -> Response {
+  id = ticket.order.id
+  @waiting[id] = ticket
+  :wait
+}
+
+// The order that a verdict has settled, and those behind it, which have to be offered again.
+pub data Release { ticket: Ticket, waiting: List<Ticket> }
+
+// Applies a verdict on its way back. Returns none if the lot isn't held for that order.
+pub fn Replica.settle(edit self, id: OrderId, verdict: Verdict) -> Release? {
+  claim (result is not none) == (old self).is_held_for(id)
+  claim if result is none { identical(self, old self) }
+  claim every other, earlier in old @verdicts { @verdicts.get(other) == earlier }
+  claim if result is some(release) {
+    old @held == release.ticket and @held is none and @verdicts.get(id) == verdict
+  }
+
+  // Only a commit takes boxes, and it takes just those that the order asked for.
+  claim if result is some(release) and verdict is :committed(_) {
+    @lot.boxes == old @lot.boxes - release.ticket.line().boxes
+      and @lot.version == old @lot.version + 1
+      and @last_taker == id
+  } else {
+    @lot == old @lot and @last_taker == old @last_taker
+  }
+
+  if not @is_held_for(id) { return none }
+  ticket = try @held.take()
+  if verdict is :committed(_) {
+    @lot.fill(ticket.order.shade, ticket.line())
+    @last_taker = id
+  }
+
+  @verdicts[id] = verdict
+  Release { ticket, waiting: replace(edit @waiting, Map()).values() }
+}
