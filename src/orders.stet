@@ -2,8 +2,8 @@
 
 // An order's or a lot's position in the plan. Every chain visits its lots in the order of their
 // ids.
-pub type OrderId = distinct Size
-pub type LotId = distinct Size
+pub type OrderId = distinct Int
+pub type LotId = distinct Int
 
 // How many orders have taken boxes from a lot.
 pub type Version = Size

@@ -1,0 +1,24 @@
+// What the nodes say to each other. Any message may be dropped, repeated or overtaken.
+import ./orders { LotId, OrderId, Ticket, Verdict, Version }
+import ./roster { ServerId }
+
+// Each order has a clerk of its own, so no node sees every order.
+pub type Address = server(ServerId) | clerk(OrderId)
+
+pub type Message =
+  | read(LotId)                      // from a clerk to a lot's tail
+  | version(LotId, Version)          // the reply to that
+  | prepare(Ticket)                  // an order on its way out
+  | settle(LotId, OrderId, Verdict)  // its verdict on the way back
+  | answer(Verdict)                  // the last step back, to the clerk
+
+pub data Envelope { from: Address, to: Address, message: Message }
+
+// The messages that a node sends in one step.
+pub type Outbox { from: Address, pub readonly envelopes: List<Envelope> = [] }
+
+pub fn Outbox.new(from: Address) -> Outbox { Outbox { from } }
+
+pub fn Outbox.send(edit self, to: Address, take message: Message) {
+  @envelopes.push(Envelope { from: @from, to, message })
+}

@@ -1,0 +1,89 @@
+import ./messages { Envelope }
+import ./orders { Line, Order }
+import ./stock { Lot }
+
+const first_lot = LotId(0)
+const second_lot = LotId(1)
+const order = OrderId(7)
+const committed: Verdict = :committed([])
+
+// Servers 0 and 1 hold the first lot, and servers 2 and 3 hold the second.
+fn server(number: Size) -> Server {
+  roster = Roster.new([[ServerId(0), ServerId(1)], [ServerId(2), ServerId(3)]])
+  replicas = Map.of_pairs([(LotId(number / 2), Replica.new(Lot.new("ivory", 10)))])
+  Server.new(ServerId(number), replicas, Frozen.of(roster))
+}
+
+fn ticket(step: Size, id: OrderId = order, second_boxes: orders.Quantity = 5) -> Ticket {
+  lines: List<Line> = [
+    Line { lot: first_lot, boxes: 4, version: 0 },
+    Line { lot: second_lot, boxes: second_boxes, version: 0 },
+  ]
+  Ticket { ..Ticket.new(Order { id, shade: "ivory", lines }), step }
+}
+
+fn to_server(number: Size, take message: Message) -> List<(Address, Message)> {
+  [(:server(ServerId(number)), message)]
+}
+
+fn sent(outbox: Outbox) -> List<(Address, Message)> {
+  outbox.envelopes.map(envelope => (envelope.to, envelope.message))
+}
+
+fn Server.replies(
+  edit self,
+  message: Message,
+  from: Address = :clerk(order),
+) -> List<(Address, Message)> {
+  var outbox = Outbox.new(:server(@id))
+  @receive(from, message, edit outbox)
+  sent(outbox)
+}
+
+fn Server.retries(self) -> List<(Address, Message)> {
+  var outbox = Outbox.new(:server(@id))
+  @retry(edit outbox)
+  sent(outbox)
+}
+
+test "an order goes out through each replica of each lot, and commits on the way back" {
+  var servers = List.filled_by(4, number => server(number))
+  expect servers[0].replies(:prepare(ticket(0))) == to_server(1, :prepare(ticket(0)))
+  expect servers[1].replies(:prepare(ticket(0))) == to_server(2, :prepare(ticket(1)))
+  expect servers[2].replies(:prepare(ticket(1))) == to_server(3, :prepare(ticket(1)))
+
+  second: Message = :settle(second_lot, order, committed)
+  first: Message = :settle(first_lot, order, committed)
+  expect servers[3].replies(:prepare(ticket(1))) == to_server(2, second)
+  expect servers[2].replies(second) == to_server(1, first)
+  expect servers[1].replies(first) == to_server(0, first)
+  expect servers[0].replies(first) == [(:clerk(order), :answer(committed))]
+  expect servers.map(each => each.replicas.values()[0].lot.boxes) == [6, 6, 5, 5]
+}
+
+test "an order turns back at the lot that refuses it" {
+  var head = server(2)
+  expect head.replies(:prepare(ticket(1, second_boxes: 11)))
+    == to_server(1, :settle(first_lot, order, :rejected(second_lot, :short(10))))
+}
+
+test "a held order is sent again until its verdict comes, and then the next one goes" {
+  var head = server(0)
+  _ = head.replies(:prepare(ticket(0)))
+  expect head.replies(:prepare(ticket(0, OrderId(8)))) == []
+  expect head.retries() == to_server(1, :prepare(ticket(0)))
+
+  rejected: Verdict = :rejected(second_lot, :wrong_shade)
+  next = to_server(1, :prepare(ticket(0, OrderId(8))))
+  expect head.replies(:settle(first_lot, order, rejected))
+    == [(:clerk(order), :answer(rejected)), next[0]]
+  expect head.retries() == next
+}
+
+test "a read gives the committed version, and not a held order's" {
+  var tail = server(1)
+  _ = tail.replies(:prepare(ticket(0)))
+  expect tail.replies(:read(first_lot)) == [(:clerk(order), :version(first_lot, 0))]
+  _ = tail.replies(:settle(first_lot, order, committed))
+  expect tail.replies(:read(first_lot)) == [(:clerk(order), :version(first_lot, 1))]
+}
