@@ -1,0 +1,80 @@
+import ./orders { Quantity, Verdict, Want }
+
+// Three lots of 10 boxes, on two servers each. The last is of another shade.
+fn three_lots() -> Cluster {
+  lots = ["ivory", "ivory", "slate"].map(shade => Lot.new(shade, 10))
+  Cluster.new(lots, [
+    [ServerId(0), ServerId(1)],
+    [ServerId(2), ServerId(0)],
+    [ServerId(3), ServerId(4)],
+  ])
+}
+
+fn ivory(wants: [(Int, Quantity)]) -> Request {
+  Request { shade: "ivory", wants: wants.map(((lot, boxes)) => Want { lot: LotId(lot), boxes }) }
+}
+
+// Delivers these messages and all that follow from them, in order, and returns them all.
+fn Cluster.drain(edit self, take envelopes: List<Envelope>) -> List<Envelope> {
+  var next = 0
+  while envelopes.get(next) is some(envelope) {
+    envelopes.append(@deliver(envelope))
+    next += 1
+  }
+
+  envelopes
+}
+
+fn Cluster.read(edit self, id: Int, request: Request) { _ = @drain(@open(OrderId(id), request)) }
+
+fn Cluster.place(edit self, id: Int) -> Verdict? {
+  _ = @drain(@confirm(OrderId(id)))
+  @verdict(id)
+}
+
+fn Cluster.verdict(self, id: Int) -> Verdict? { @outcome(OrderId(id))?.verdict }
+
+fn Cluster.boxes(self) -> List<List<Int>> {
+  List.filled_by(3, lot => @copies(LotId(lot)).map(each => each.boxes))
+}
+
+test "an order takes from every replica of its lots, and the next one comes after it" {
+  var cluster = three_lots()
+  cluster.read(0, ivory([(0, 4), (1, 5)]))
+  expect cluster.place(0) == :committed([])
+  cluster.read(1, ivory([(1, 5)]))
+  expect cluster.place(1) == :committed([OrderId(0)])
+  expect cluster.boxes() == [[6, 6], [0, 0], [10, 10]]
+}
+
+test "an order that its last lot refuses takes nothing, and leaves its first lot free" {
+  var cluster = three_lots()
+  cluster.read(0, ivory([(0, 4), (1, 11)]))
+  expect cluster.place(0) == :rejected(LotId(1), :short(10))
+  cluster.read(1, ivory([(0, 4), (2, 1)]))
+  expect cluster.place(1) == :rejected(LotId(2), :wrong_shade)
+  expect cluster.boxes() == [[10, 10], [10, 10], [10, 10]]
+}
+
+test "of two orders that race on the same versions, one commits and the other is outdated" {
+  var cluster = three_lots()
+  cluster.read(0, ivory([(0, 1), (1, 1)]))
+  cluster.read(1, ivory([(1, 2)]))
+  _ = cluster.drain(cluster.confirm(OrderId(0)) + cluster.confirm(OrderId(1)))
+  expect cluster.verdict(0) == :rejected(LotId(1), :outdated(0, 1))
+  expect cluster.verdict(1) == :committed([])
+  expect cluster.boxes() == [[10, 10], [8, 8], [10, 10]]
+}
+
+test "a clerk asks again for just what was lost, and is quiet once it has its answer" {
+  var cluster = three_lots()
+  clerk: Address = :clerk(OrderId(0))
+  reads = cluster.open(OrderId(0), ivory([(0, 1), (1, 1)]))
+  expect cluster.confirm(OrderId(0)) == []
+  _ = cluster.drain([reads[0]])
+  expect cluster.retry(clerk) == [reads[1]]
+
+  _ = cluster.drain(cluster.retry(clerk))
+  expect cluster.verdict(0) == :committed([])
+  expect cluster.retry(clerk) == []
+}
