@@ -1,0 +1,139 @@
+// A plan says what to simulate. Each of its lines is one of these, and # starts a comment:
+//
+//     lot NAME SHADE BOXES on SERVER...
+//     order NAME SHADE LOT:BOXES... [at MS] [confirmed MS]
+import ./orders { LotId, OrderId, Quantity, Request, Want }
+import ./roster { Chain, ServerId }
+import ./stock { Count, Lot }
+
+// The limit is some 30,000 years, which leaves the simulator's clock room to run on.
+pub type Millis = Int where 0 <= it <= 1_000_000_000_000_000
+
+pub data PlannedLot { name: Text, opening: Lot, chain: Chain }
+
+// The clerk reads the lots at `opens`, and holds the order back until `confirmed`.
+pub data PlannedOrder { name: Text, request: Request, opens: Millis, confirmed: Millis }
+
+// An id is a position in one of these lists.
+pub data Plan {
+  lots: List<PlannedLot> = [],
+  orders: List<PlannedOrder> = [],
+  servers: List<Text> = [],
+}
+
+pub fn Plan.lot_name(self, id: LotId) -> Str { @lots[Int(id)].name }
+pub fn Plan.order_name(self, id: OrderId) -> Str { @orders[Int(id)].name }
+
+pub data Mistake { line_number: Int, message: Text }
+
+pub fn parse(text: Str) -> Plan {
+  var parser = Parser {}
+  for index, line in text.lines() {
+    (content, _) = line.cut('#')
+    parser.add_line(content.words().list()) catch problem {
+      fail Mistake { line_number: index + 1, message: problem.message }
+    }
+  }
+
+  parser.plan
+}
+
+type Problem { message: Text }
+
+type Parser {
+  plan: Plan = Plan {},
+  lot_ids: Map<Text, LotId> = Map(),
+  server_ids: Map<Text, ServerId> = Map(),
+  order_names: Set<Text> = Set(),
+}
+
+fn Parser.add_line(edit self, words: [Str]) {
+  if words.any(word => word.char_list().any(c => c.is_unsafe_to_print())) {
+    fail Problem { message: "a word has a character that can't be printed" }
+  }
+
+  match words {
+    [] => {}
+    ["lot", name, shade, boxes, "on", _, ..] => @add_lot(name, shade, boxes, words[5..])
+    ["lot", ..] => fail Problem { message: "expected lot NAME SHADE BOXES on SERVER..." }
+    ["order", name, shade, ..] => @add_order(name, shade, words[3..])
+    ["order", ..] => fail malformed_order()
+    [word, ..] => fail Problem { message: "expected lot or order, and not {word}" }
+  }
+}
+
+fn Parser.add_lot(edit self, name: Str, shade: Str, boxes: Str, servers: [Str]) {
+  if @lot_ids.has(name) { fail Problem { message: "there's already a lot {name}" } }
+  if Set.of(servers).size < servers.size {
+    fail Problem { message: "lot {name} is on the same server twice" }
+  }
+
+  chain = servers.map(server => @add_server(server))
+  @lot_ids[name] = LotId(@plan.lots.size)
+  @plan.lots.push(PlannedLot { name, opening: Lot.new(shade, parse_count(boxes)), chain })
+}
+
+fn Parser.add_server(edit self, name: Str) -> ServerId {
+  if @server_ids.get(name) is some(id) { return id }
+  id = ServerId(@plan.servers.size)
+  @server_ids[name] = id
+  @plan.servers.push(name)
+  id
+}
+
+fn Parser.add_order(edit self, name: Str, shade: Str, words: [Str]) {
+  if @order_names.has(name) { fail Problem { message: "there's already an order {name}" } }
+
+  want_count = words.find_where(word => not word.has(':')) else words.size
+  if want_count == 0 { fail malformed_order() }
+  wants = words[..want_count].map(word => @parse_want(word)).sorted_by(want => want.lot)
+  for i in 1..wants.size {
+    if wants[i - 1].lot == wants[i].lot {
+      fail Problem { message: "order {name} names lot {@plan.lot_name(wants[i].lot)} twice" }
+    }
+  }
+
+  (opens, confirmed) = parse_order_times(words[want_count..])
+  @order_names.add(name)
+  @plan.orders.push(PlannedOrder { name, request: Request { shade, wants }, opens, confirmed })
+}
+
+fn Parser.parse_want(self, word: Str) -> Want {
+  (name, some(boxes)) = word.cut_last(':') else fail malformed_order()
+  lot = @lot_ids.get(name) else fail Problem { message: "no earlier line has a lot {name}" }
+  quantity = Quantity.of(parse_count(boxes))
+    else fail Problem { message: "an order takes at least 1 box from each of its lots" }
+
+  Want { lot, boxes: quantity }
+}
+
+fn parse_order_times(words: [Str]) -> (Millis, Millis) {
+  (opens, confirmed) = match words {
+    [] => ("0", "0")
+    ["at", time] => (time, time)
+    ["confirmed", time] => ("0", time)
+    ["at", first, "confirmed", second] => (first, second)
+    else => fail malformed_order()
+  }
+
+  times = (parse_time(opens), parse_time(confirmed))
+  if times.1 < times.0 {
+    fail Problem { message: "an order can't be confirmed before it starts" }
+  }
+
+  times
+}
+
+fn parse_count(word: Str) -> Count {
+  if word.parse_digits(10) is some(number) and Count.of(number) is some(count) { return count }
+  fail Problem { message: "expected a number of boxes below 2^63, and not {word}" }
+}
+
+fn parse_time(word: Str) -> Millis {
+  if word.parse_digits(10) is some(number) and Millis.of(number) is some(time) { return time }
+  fail Problem { message: "expected milliseconds from 0 to 10^15, and not {word}" }
+}
+
+fn malformed_order() -> Problem {
+  Problem { message: "expected order NAME SHADE LOT:BOXES... [at MS] [confirmed MS]" }
+}

@@ -1,0 +1,61 @@
+const two_lots = "lot A ivory 10 on s1 s2\nlot B ivory 0 on s2  # sold out\n"
+
+test "a plan's lots, servers and orders are numbered as they first appear" {
+  plan = parse(two_lots + "\n  order hall ivory B:2 A:3 at 5 confirmed 9\r\n")
+  expect plan.servers == ["s1", "s2"]
+  expect plan.lots == [
+    PlannedLot { name: "A", opening: Lot.new("ivory", 10), chain: [ServerId(0), ServerId(1)] },
+    PlannedLot { name: "B", opening: Lot.new("ivory", 0), chain: [ServerId(1)] },
+  ]
+
+  // However the order lists its lots, it visits them in the plan's order.
+  wants: List<Want> = [Want { lot: LotId(0), boxes: 3 }, Want { lot: LotId(1), boxes: 2 }]
+  request = Request { shade: "ivory", wants }
+  expect plan.orders == [PlannedOrder { name: "hall", request, opens: 5, confirmed: 9 }]
+}
+
+expect parse("") == Plan {}
+
+fn times(suffix: Str) -> (Int, Int) {
+  order = parse("{two_lots}order hall ivory A:1 {suffix}").orders[0]
+  (order.opens, order.confirmed)
+}
+
+test times {
+  ""            => (0, 0)
+  "at 7"        => (7, 7)
+  "confirmed 7" => (0, 7)
+}
+
+// The message for a mistake in the last of these lines.
+fn mistake(lines: Str) -> Text {
+  _ = parse(two_lots + lines) catch e {
+    expect e.line_number == 2 + lines.lines().size
+    return e.message
+  }
+
+  "no mistake"
+}
+
+const order_form = "expected order NAME SHADE LOT:BOXES... [at MS] [confirmed MS]"
+
+test mistake {
+  "tile A"                                => "expected lot or order, and not tile"
+  "lot C ivory 5 on"                      => "expected lot NAME SHADE BOXES on SERVER..."
+  "lot A slate 5 on s1"                   => "there's already a lot A"
+  "lot C ivory 5 on s1 s3 s1"             => "lot C is on the same server twice"
+  "lot C ivory -1 on s1"                  => "expected a number of boxes below 2^63, and not -1"
+  "lot C ivory 9223372036854775807 on s1" => "no mistake"
+  "lot C ivory 9223372036854775808 on s1" => "expected a number of boxes below 2^63, and not 9223372036854775808"
+  "lot C\u{1b} ivory 5 on s1"             => "a word has a character that can't be printed"
+  "order x"                               => order_form
+  "order x ivory at 5"                    => order_form
+  "order x ivory A:1 at"                  => order_form
+  "order x ivory A:1 at 5 B:1"            => order_form
+  "order x ivory C:1"                     => "no earlier line has a lot C"
+  "order x ivory A:0"                     => "an order takes at least 1 box from each of its lots"
+  "order x ivory A:1 B:1 A:2"             => "order x names lot A twice"
+  "order x ivory A:1\norder x ivory B:1"  => "there's already an order x"
+  "order x ivory A:1 at 5 confirmed 4"    => "an order can't be confirmed before it starts"
+  "order x ivory A:1 at 1000000000000001" => "expected milliseconds from 0 to 10^15, and not 1000000000000001"
+}
