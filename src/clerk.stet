@@ -39,7 +39,7 @@ pub fn Clerk.receive(edit self, message: Message, edit outbox: Outbox) {
       @place_if_ready(edit outbox)
     }
     :answer(verdict) => if @stage is :placed(ticket) {
-      @stage = :answered(Outcome { order: ticket.order.value, verdict })
+      @stage = :answered(Outcome { order: copy ticket.order.value, verdict })
     }
     :read(_) | :prepare(_) | :settle(_, _, _) => panic("a clerk was sent a message for a server")
   }

@@ -1,0 +1,88 @@
+// Finds a one-at-a-time order for a run that has ended, and checks that it explains the stock.
+import graph
+import ./clerk { Outcome }
+import ./orders { Line, LotId, Order, OrderId }
+import ./stock { Lot }
+
+// Any of these means that the nodes' rules have a bug.
+pub type Violation =
+  | cycle                   // Some orders each have to come before the other.
+  | cannot_replay(OrderId)  // A committed order can't be filled at its turn.
+  | stock_differs(LotId)    // A replica doesn't have what the replay leaves.
+
+// Returns the committed orders, in a sequence that takes the lots from `opening` to what each of
+// their replicas has in `copies`.
+pub fn one_at_a_time(opening: [Lot], outcomes: [Outcome], copies: [List<Lot>]) -> List<Order> {
+  require copies.size == opening.size
+  claim if succeeds {
+    every lot in 0..opening.size {
+      every held in copies[lot] { held.boxes == opening[lot].boxes - boxes_taken(result, lot) }
+    }
+  }
+
+  sequence = follow_constraints(outcomes)
+  stock = replay(opening, sequence)
+  for lot, replayed in stock {
+    if copies[lot].any(held => held != replayed) { fail Violation.stock_differs(LotId(lot)) }
+  }
+
+  sequence
+}
+
+pub spec fn boxes_taken(sequence: [Order], lot: Int) -> Int {
+  sequence.sum(order => boxes_in(order.lines, lot))
+}
+
+pub spec fn boxes_in(lines: [Line], lot: Int) -> Int {
+  lines.sum(line => if Int(line.lot) == lot { line.boxes } else { 0 })
+}
+
+// This goes only by the constraints that the orders gathered, and not by the simulator's clock.
+fn follow_constraints(outcomes: [Outcome]) -> List<Order> {
+  earlier = outcomes.map(outcome => match outcome.verdict {
+    :committed(after) => after.map(id => Int(id))
+    :rejected(_, _) => []
+  })
+
+  sorted = graph.Graph.of_lists(earlier).reverse_toposort() catch _ { fail Violation.cycle }
+  sorted.filter(id => outcomes[id].verdict is :committed(_)).map(id => outcomes[id].order)
+}
+
+// Fills each order whole, by itself. It has to find its lots just as it read them.
+fn replay(opening: [Lot], sequence: [Order]) -> List<Lot> {
+  claim if succeeds {
+    result.size == opening.size and every lot in 0..opening.size {
+      result[lot].boxes == opening[lot].boxes - boxes_taken(sequence, lot)
+    }
+  }
+
+  var stock = copy opening
+  for done, order in sequence {
+    invariant stock.size == opening.size
+    invariant every lot in 0..opening.size {
+      stock[lot].boxes == opening[lot].boxes - boxes_taken(sequence[..done], lot)
+    }
+
+    fill(edit stock, order)
+  }
+
+  stock
+}
+
+fn fill(edit stock: [Lot], order: Order) {
+  claim if succeeds {
+    every lot in 0..stock.size {
+      stock[lot].boxes == (old stock)[lot].boxes - boxes_in(order.lines, lot)
+    }
+  }
+
+  for done, line in order.lines {
+    invariant every lot in 0..stock.size {
+      stock[lot].boxes == (old stock)[lot].boxes - boxes_in(order.lines[..done], lot)
+    }
+
+    edit lot = stock[Int(line.lot)]
+    if lot.refusal(order.shade, line) is not none { fail Violation.cannot_replay(order.id) }
+    lot.fill(order.shade, line)
+  }
+}
