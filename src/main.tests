@@ -1,0 +1,64 @@
+// These tests run the real main on a simulated machine.
+import server/scenarios { CommandResult, run_command }
+
+const showroom: [u8] = embed "../examples/showroom.plan"
+
+fn with_tool(scene: fn()) {
+  scenarios.run(main, autostart: false, () => {
+    scenarios.write_file("showroom.plan", showroom)
+    scene()
+  })
+}
+
+fn refused(message: Str) -> CommandResult {
+  CommandResult { exit_code: 2, stderr: "tiles: {message}\n" }
+}
+
+test "the example prints its outcomes, their sequence and the stock" with scenarios {
+  stdout = """
+    Outcomes
+      kitchen  committed
+      cellar   committed
+      terrace  rejected   short: C has only 12 boxes
+      stairs   rejected   wrong shade: D is slate
+      hall     rejected   outdated: it read B at version 1, and found 2
+      porch    committed
+
+    One at a time
+      1.  kitchen  takes A:10 B:5
+      2.  cellar   takes D:30
+      3.  porch    takes B:5 C:2 after kitchen
+
+    Final stock
+      A  ivory  30 boxes  version 1
+      B  ivory  15 boxes  version 2
+      C  ivory  10 boxes  version 1
+      D  slate  0 boxes   version 1
+
+    Messages: 54 sent, 0 dropped, 0 repeated
+
+    """
+  with_tool(() => {
+    expect run_command("run showroom.plan --drop 0 --repeat 0") == CommandResult { stdout }
+  })
+}
+
+test "a plan can come from standard input, with a byte-order mark and no orders" with scenarios {
+  stdout =
+    "Outcomes\n  none\n\nOne at a time\n  none\n\nFinal stock\n  Å  blå  1 box  version 0\n\n"
+      + "Messages: 0 sent, 0 dropped, 0 repeated\n"
+  with_tool(() => {
+    expect run_command("run -", input: "\u{feff}lot Å blå 1 on s1") == CommandResult { stdout }
+  })
+}
+
+test "bad input exits with 2" with scenarios {
+  with_tool(() => {
+    expect run_command("run x") == refused("\"x\": no such file or folder")
+    expect run_command("run -", input: "\norder x ivory A:1")
+      == refused("line 2: no earlier line has a lot A")
+    scenarios.write_file("binary", [u8(0xff)])
+    expect run_command("run binary") == refused("the plan isn't UTF-8")
+    expect run_command("run showroom.plan --drop 100").exit_code == 2
+  })
+}

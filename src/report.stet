@@ -1,0 +1,66 @@
+// The text that's printed when a run has ended.
+import unicode
+import ./orders { Order, Refusal, Verdict }
+import ./plan { Plan }
+import ./simulator { Run }
+
+// `sequence` is the committed orders, one at a time.
+pub fn describe(plan: Plan, run: Run, sequence: [Order]) -> Text {
+  traffic = run.traffic
+  section("Outcomes", outcome_rows(plan, run))
+    + section("One at a time", sequence_rows(plan, run, sequence))
+    + section("Final stock", stock_rows(plan, run))
+    + "Messages: {traffic.sent} sent, {traffic.dropped} dropped, {traffic.repeated} repeated"
+}
+
+fn section(title: Str, rows: [List<Text>]) -> Text {
+  if rows.is_empty() { return "{title}\n  none\n\n" }
+  var text = "{title}\n"
+  for line in unicode.format_table(rows, []).lines() { text.add("  {line}\n") }
+  text + "\n"
+}
+
+fn outcome_rows(plan: Plan, run: Run) -> List<List<Text>> {
+  run.outcomes.map(outcome => {
+    name = plan.order_name(outcome.order.id)
+    match outcome.verdict {
+      :committed(_) => [name, "committed"]
+      :rejected(lot, reason) => [name, "rejected", explain(plan, lot, reason)]
+    }
+  })
+}
+
+fn explain(plan: Plan, id: orders.LotId, reason: Refusal) -> Text {
+  lot = plan.lots[Int(id)]
+  match reason {
+    :outdated(read, current) =>
+      "outdated: it read {lot.name} at version {read}, and found {current}"
+    :wrong_shade => "wrong shade: {lot.name} is {lot.opening.shade}"
+    :short(has) => "short: {lot.name} has only {has.with_noun("box", "boxes")}"
+  }
+}
+
+fn sequence_rows(plan: Plan, run: Run, sequence: [Order]) -> List<List<Text>> {
+  List.filled_by(sequence.size, index => {
+    order = sequence[index]
+    lines = order.lines.map(line => "{plan.lot_name(line.lot)}:{line.boxes}").join(" ")
+    after = constraints(plan, run.outcomes[Int(order.id)].verdict)
+    ["{index + 1}.", plan.order_name(order.id), "takes {lines}{after}"]
+  })
+}
+
+fn constraints(plan: Plan, verdict: Verdict) -> Text {
+  if verdict is :committed(after) and not after.is_empty() {
+    " after {after.map(id => plan.order_name(id)).join(" ")}"
+  } else {
+    ""
+  }
+}
+
+// The audit has checked that a lot's replicas agree, so this shows the head's.
+fn stock_rows(plan: Plan, run: Run) -> List<List<Text>> {
+  List.filled_by(plan.lots.size, index => {
+    lot = run.copies[index][0]
+    [plan.lots[index].name, lot.shade, lot.boxes.with_noun("box", "boxes"), "version {lot.version}"]
+  })
+}
