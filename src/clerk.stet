@@ -41,7 +41,11 @@ pub fn Clerk.receive(edit self, message: Message, edit outbox: Outbox) {
     :answer(verdict) => if @stage is :placed(ticket) {
       @stage = :answered(Outcome { order: copy ticket.order.value, verdict })
     }
-    :read(_) | :prepare(_) | :settle(_, _, _) => panic("a clerk was sent a message for a server")
+    :announce(announced) => {
+      roster.adopt(edit @roster, announced)
+      outbox.send(:keeper, :heard(@roster.epoch))
+    }
+    else => panic("a clerk was sent a message for another kind of node")
   }
 }
 

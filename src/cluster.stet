@@ -1,6 +1,7 @@
 // All the nodes, with no network and no clock. Each call makes one node take one step, and returns
 // what it sent. The caller decides what happens to those messages, and who steps next.
 import ./clerk { Clerk, Outcome }
+import ./keeper { Keeper }
 import ./messages { Address, Envelope, Outbox }
 import ./orders { LotId, OrderId, Request }
 import ./replica { Replica }
@@ -9,8 +10,8 @@ import ./server { Server }
 import ./stock { Lot }
 
 pub type Cluster {
-  roster: Frozen<Roster>,
-  servers: Map<ServerId, Server>,
+  keeper: Keeper,
+  servers: Map<ServerId, Server>,  // Those that haven't failed.
   clerks: Map<OrderId, Clerk> = Map(),
 }
 
@@ -28,14 +29,14 @@ pub fn Cluster.new(lots: [Lot], chains: [Chain]) -> Cluster {
   roster = Frozen.of(Roster.new(copy chains))
   var servers = Map<ServerId, Server>()
   for id, replicas in holdings { servers[id] = Server.new(id, replicas, roster) }
-  Cluster { roster, servers }
+  Cluster { keeper: Keeper.new(roster), servers }
 }
 
 // Gives the order a clerk, who starts to read its lots.
 pub fn Cluster.open(edit self, id: OrderId, request: Request) -> List<Envelope> {
   require not @clerks.has(id)
 
-  @clerks[id] = Clerk.new(id, request, @roster)
+  @clerks[id] = Clerk.new(id, request, @keeper.roster)
   @retry(:clerk(id))
 }
 
@@ -48,7 +49,10 @@ pub fn Cluster.confirm(edit self, id: OrderId) -> List<Envelope> {
 pub fn Cluster.deliver(edit self, envelope: Envelope) -> List<Envelope> {
   var outbox = Outbox.new(envelope.to)
   match envelope.to {
-    :server(id) => @servers[id].receive(envelope.from, envelope.message, edit outbox)
+    :server(id) => if edit @servers.get(id) is some(server) {
+      server.receive(envelope.from, envelope.message, edit outbox)
+    }
+    :keeper => @keeper.receive(envelope.from, envelope.message)
     :clerk(id) => @clerks[id].receive(envelope.message, edit outbox)
   }
 
@@ -59,16 +63,54 @@ pub fn Cluster.deliver(edit self, envelope: Envelope) -> List<Envelope> {
 pub fn Cluster.retry(self, node: Address) -> List<Envelope> {
   var outbox = Outbox.new(node)
   match node {
-    :server(id) => @servers[id].retry(edit outbox)
+    :server(id) => if @servers.get(id) is some(server) { server.retry(edit outbox) }
+    :keeper => @keeper.retry(edit outbox)
     :clerk(id) => @clerks[id].retry(edit outbox)
   }
 
   outbox.envelopes
 }
 
+// Whether the server is running, and each of its lots has a finished copy on another that is.
+pub fn Cluster.can_spare(self, id: ServerId) -> Bool {
+  server = @servers.get(id) else return false
+  server.replicas.all((lot, _) => {
+    @keeper.roster.chain(lot).any(other => other != id and @has_copy(other, lot))
+  })
+}
+
+fn Cluster.has_copy(self, id: ServerId, lot: LotId) -> Bool {
+  @servers.get(id) is some(server) and server.replicas.has(lot)
+}
+
+// The server stops for good, and all that it knew is lost. What it has sent may still arrive.
+pub fn Cluster.crash(edit self, id: ServerId) {
+  require @can_spare(id)
+
+  _ = @servers.swap_remove(id)
+}
+
+// Starts an empty server in place of one that has crashed, and has the keeper announce it.
+pub fn Cluster.replace(edit self, failed: ServerId) -> List<Envelope> {
+  require not @servers.has(failed)
+
+  servers = @servers.map((id, _) => Address.server(id))
+  clerks = @clerks.filter_map((id, clerk) => if clerk.outcome() is none {
+    Address.clerk(id)
+  } else {
+    none
+  })
+
+  @keeper.replace(failed, servers + clerks)
+
+  id = failed.replacement()
+  @servers[id] = Server.joining(id, @keeper.roster)
+  @retry(:keeper) + @retry(:server(id))
+}
+
 pub fn Cluster.outcome(self, id: OrderId) -> read Outcome? { (try @clerks.get(id)).outcome() }
 
 // The lot as each of its replicas has it, from head to tail.
 pub fn Cluster.copies(self, lot: LotId) -> List<Lot> {
-  @roster.chain(lot).map(id => @servers[id].replicas[lot].lot)
+  @keeper.roster.chain(lot).map(id => @servers[id].replicas[lot].lot)
 }

@@ -4,9 +4,9 @@ import ./orders { Quantity, Verdict, Want }
 fn three_lots() -> Cluster {
   lots = ["ivory", "ivory", "slate"].map(shade => Lot.new(shade, 10))
   Cluster.new(lots, [
-    [ServerId(0), ServerId(1)],
-    [ServerId(2), ServerId(0)],
-    [ServerId(3), ServerId(4)],
+    [ServerId.first(0), ServerId.first(1)],
+    [ServerId.first(2), ServerId.first(0)],
+    [ServerId.first(3), ServerId.first(4)],
   ])
 }
 
@@ -77,4 +77,61 @@ test "a clerk asks again for just what was lost, and is quiet once it has its an
   _ = cluster.drain(cluster.retry(clerk))
   expect cluster.verdict(0) == :committed([])
   expect cluster.retry(clerk) == []
+}
+
+// Loses nothing from here on, and runs every timer until nothing more is sent.
+fn Cluster.recover(edit self) {
+  loop {
+    nodes = @servers.map((id, _) => Address.server(id)) + @clerks.map((id, _) => Address.clerk(id))
+    retries = @retry(:keeper) + nodes.flat_map(node => @retry(node))
+    if @drain(retries).is_empty() { return }
+  }
+}
+
+test "an order commits once, whichever server of its chain fails, and at whatever hop" {
+  var cluster = three_lots()
+  cluster.read(0, ivory([(0, 4), (1, 5)]))
+  var in_flight = cluster.confirm(OrderId(0))
+  for _ in 0..each(0..=8) {
+    in_flight = in_flight.flat_map(envelope => cluster.deliver(envelope))
+  }
+
+  failed = ServerId.first(each(0, 1, 2))
+  cluster.crash(failed)
+  _ = cluster.drain(cluster.replace(failed) + each(in_flight, []))
+  cluster.recover()
+  expect cluster.verdict(0) == :committed([])
+  expect cluster.boxes() == [[6, 6], [5, 5], [10, 10]]
+}
+
+test "a tail gives no copy until it has heard of its successor, and no lot's last copy can fail" {
+  var cluster = three_lots()
+  (head, tail) = (ServerId.first(3), ServerId.first(4))
+  cluster.crash(head)
+  expect not cluster.can_spare(head) and not cluster.can_spare(tail)
+
+  fetches = cluster.replace(head).filter(envelope => envelope.message is :fetch(_))
+  expect fetches.size == 1 and cluster.deliver(fetches[0]) == []
+  expect not cluster.can_spare(tail)
+
+  cluster.recover()
+  expect cluster.can_spare(tail)
+  expect cluster.keeper.roster.chain(LotId(2)) == [tail, head.replacement()]
+}
+
+test "verdicts and constraints outlive all of a lot's first servers" {
+  var cluster = three_lots()
+  cluster.read(0, ivory([(0, 4)]))
+  placed = cluster.drain(cluster.confirm(OrderId(0)))[0]
+  for seat in [0, 1] {
+    cluster.crash(ServerId.first(seat))
+    _ = cluster.replace(ServerId.first(seat))
+    cluster.recover()
+  }
+
+  replies = cluster.deliver(Envelope { ..placed, to: :server(ServerId.first(0).replacement()) })
+  expect replies.map(reply => reply.message) == [:answer(:committed([]))]
+  cluster.read(1, ivory([(0, 1)]))
+  expect cluster.place(1) == :committed([OrderId(0)])
+  expect cluster.boxes()[0] == [5, 5]
 }

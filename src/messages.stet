@@ -1,9 +1,10 @@
 // What the nodes say to each other. Any message may be dropped, repeated or overtaken.
 import ./orders { LotId, OrderId, Ticket, Verdict, Version }
-import ./roster { ServerId }
+import ./replica { Replica }
+import ./roster { Roster, ServerId }
 
 // Each order has a clerk of its own, so no node sees every order.
-pub type Address = server(ServerId) | clerk(OrderId)
+pub type Address = server(ServerId) | clerk(OrderId) | keeper
 
 pub type Message =
   | read(LotId)                      // from a clerk to a lot's tail
@@ -11,6 +12,10 @@ pub type Message =
   | prepare(Ticket)                  // an order on its way out
   | settle(LotId, OrderId, Verdict)  // its verdict on the way back
   | answer(Verdict)                  // the last step back, to the clerk
+  | announce(Frozen<Roster>)         // from the keeper, after a replacement
+  | heard(epoch: Size)               // the reply to that
+  | fetch(LotId)                     // from a replacement to the server ahead of it
+  | state(LotId, Frozen<Replica>)    // the reply to that
 
 pub data Envelope { from: Address, to: Address, message: Message }
 

@@ -75,7 +75,7 @@ fn Parser.add_lot(edit self, name: Str, shade: Str, boxes: Str, servers: [Str]) 
 
 fn Parser.add_server(edit self, name: Str) -> ServerId {
   if @server_ids.get(name) is some(id) { return id }
-  id = ServerId(@plan.servers.size)
+  id = ServerId.first(@plan.servers.size)
   @server_ids[name] = id
   @plan.servers.push(name)
   id

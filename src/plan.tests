@@ -4,8 +4,12 @@ test "a plan's lots, servers and orders are numbered as they first appear" {
   plan = parse(two_lots + "\n  order hall ivory B:2 A:3 at 5 confirmed 9\r\n")
   expect plan.servers == ["s1", "s2"]
   expect plan.lots == [
-    PlannedLot { name: "A", opening: Lot.new("ivory", 10), chain: [ServerId(0), ServerId(1)] },
-    PlannedLot { name: "B", opening: Lot.new("ivory", 0), chain: [ServerId(1)] },
+    PlannedLot {
+      name: "A",
+      opening: Lot.new("ivory", 10),
+      chain: [ServerId.first(0), ServerId.first(1)],
+    },
+    PlannedLot { name: "B", opening: Lot.new("ivory", 0), chain: [ServerId.first(1)] },
   ]
 
   // However the order lists its lots, it visits them in the plan's order.

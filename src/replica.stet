@@ -24,6 +24,15 @@ pub type Response =
 
 pub fn Replica.new(take lot: Lot) -> Replica { Replica { lot } }
 
+// The state that a new tail starts from. The waiting orders stay behind, or the new tail could let
+// one through that this replica hasn't.
+pub fn Replica.copy_for_successor(self) -> Replica {
+  claim result.lot == @lot and result.last_taker == @last_taker and result.held == @held
+  claim identical(result.verdicts, @verdicts)
+
+  Replica { lot: @lot, last_taker: @last_taker, held: @held, verdicts: @verdicts }
+}
+
 pub fn Replica.is_held_for(self, id: OrderId) -> Bool {
   @held is some(ticket) and ticket.order.id == id
 }

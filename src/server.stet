@@ -12,6 +12,7 @@ pub type Server {
   pub readonly id: ServerId,
   pub readonly replicas: Map<LotId, Replica>,
   roster: Frozen<Roster>,
+  missing: Set<LotId> = Set(),  // A replacement ignores these lots until it has copied them.
 }
 
 pub fn Server.new(
@@ -20,6 +21,11 @@ pub fn Server.new(
   roster: Frozen<Roster>,
 ) -> Server {
   Server { id, replicas, roster }
+}
+
+// A replacement starts with nothing, and asks for its lots at its first `retry`.
+pub fn Server.joining(id: ServerId, roster: Frozen<Roster>) -> Server {
+  Server { id, replicas: Map(), roster, missing: Set.of(roster.lots_of(id)) }
 }
 
 pub fn Server.receive(edit self, from: Address, message: Message, edit outbox: Outbox) {
@@ -31,7 +37,13 @@ pub fn Server.receive(edit self, from: Address, message: Message, edit outbox: O
     :settle(lot, order, verdict) => for ticket in @settle(lot, order, verdict, edit outbox) {
       @prepare(ticket, edit outbox)
     }
-    :version(_, _) | :answer(_) => panic("a server was sent a message for a clerk")
+    :announce(announced) => {
+      roster.adopt(edit @roster, announced)
+      outbox.send(:keeper, :heard(@roster.epoch))
+    }
+    :fetch(lot) => @give_copy(lot, from, edit outbox)
+    :state(lot, replica) => @take_copy(lot, replica.value, edit outbox)
+    else => panic("a server was sent a message for another kind of node")
   }
 }
 
@@ -43,6 +55,27 @@ pub fn Server.retry(self, edit outbox: Outbox) {
       outbox.send(:server(server), :prepare(onward))
     }
   }
+
+  for lot in @missing {
+    donor = @roster.predecessor(lot, @id) else panic("a lot's last copy is never lost")
+    outbox.send(:server(donor), :fetch(lot))
+  }
+}
+
+// Until this server has heard of its new successor, it may act as the tail, and a copy would miss
+// the orders that it let through afterward.
+fn Server.give_copy(self, lot: LotId, asker: Address, edit outbox: Outbox) {
+  replica = @replicas.get(lot) else return
+  if @roster.successor(lot, @id) is some(successor) and asker == :server(successor) {
+    outbox.send(asker, :state(lot, Frozen.of(replica.copy_for_successor())))
+  }
+}
+
+fn Server.take_copy(edit self, lot: LotId, replica: Replica, edit outbox: Outbox) {
+  if not @missing.has(lot) { return }  // A late copy would undo what has happened since the first.
+  _ = @missing.swap_remove(lot)
+  @replicas[lot] = replica
+  if replica.held is some(held) { @advance(held, edit outbox) }
 }
 
 fn Server.prepare(edit self, ticket: Ticket, edit outbox: Outbox) {
@@ -51,12 +84,17 @@ fn Server.prepare(edit self, ticket: Ticket, edit outbox: Outbox) {
   match replica.offer(ticket) {
     :wait => {}
     :answer(verdict) => @send_back(ticket, verdict, edit outbox)
-    :pass(held) => if @next_hop(held) is some((server, onward)) {
-      outbox.send(:server(server), :prepare(onward))
-    } else {
-      // The end of a chain settles at once, so nothing has had time to queue behind the order.
-      _ = @settle(lot, held.order.id, :committed(held.after), edit outbox)
-    }
+    :pass(held) => @advance(held, edit outbox)
+  }
+}
+
+// Sends on an order that a lot has just been held for, or commits it if its chain ends here.
+fn Server.advance(edit self, held: Ticket, edit outbox: Outbox) {
+  if @next_hop(held) is some((server, onward)) {
+    outbox.send(:server(server), :prepare(onward))
+  } else {
+    // The end of a chain settles at once, so nothing has had time to queue behind the order.
+    _ = @settle(held.line().lot, held.order.id, :committed(held.after), edit outbox)
   }
 }
 

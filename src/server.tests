@@ -9,9 +9,10 @@ const committed: Verdict = :committed([])
 
 // Servers 0 and 1 hold the first lot, and servers 2 and 3 hold the second.
 fn server(number: Size) -> Server {
-  roster = Roster.new([[ServerId(0), ServerId(1)], [ServerId(2), ServerId(3)]])
+  roster =
+    Roster.new([[ServerId.first(0), ServerId.first(1)], [ServerId.first(2), ServerId.first(3)]])
   replicas = Map.of_pairs([(LotId(number / 2), Replica.new(Lot.new("ivory", 10)))])
-  Server.new(ServerId(number), replicas, Frozen.of(roster))
+  Server.new(ServerId.first(number), replicas, Frozen.of(roster))
 }
 
 fn ticket(step: Size, id: OrderId = order, second_boxes: orders.Quantity = 5) -> Ticket {
@@ -23,7 +24,7 @@ fn ticket(step: Size, id: OrderId = order, second_boxes: orders.Quantity = 5) ->
 }
 
 fn to_server(number: Size, take message: Message) -> List<(Address, Message)> {
-  [(:server(ServerId(number)), message)]
+  [(:server(ServerId.first(number)), message)]
 }
 
 fn sent(outbox: Outbox) -> List<(Address, Message)> {
