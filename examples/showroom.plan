@@ -10,3 +10,6 @@ order terrace ivory A:5 C:20 at 3000                 # C is short, so A keeps it
 order stairs  ivory A:1 D:1  at 3000                 # D doesn't match
 order hall    ivory B:3      at 3000 confirmed 9000  # the porch takes from B meanwhile
 order porch   ivory B:5 C:2  at 6000
+
+fail s1 at 50    # in the middle of the kitchen's chain
+fail s4 at 6040  # at the end of the porch's

@@ -110,6 +110,8 @@ pub fn Cluster.replace(edit self, failed: ServerId) -> List<Envelope> {
 
 pub fn Cluster.outcome(self, id: OrderId) -> read Outcome? { (try @clerks.get(id)).outcome() }
 
+pub fn Cluster.chains(self) -> [Chain] { @keeper.roster.chains }
+
 // The lot as each of its replicas has it, from head to tail.
 pub fn Cluster.copies(self, lot: LotId) -> List<Lot> {
   @keeper.roster.chain(lot).map(id => @servers[id].replicas[lot].lot)

@@ -16,6 +16,10 @@ fn refused(message: Str) -> CommandResult {
 
 test "the example prints its outcomes, their sequence and the stock" with scenarios {
   stdout = """
+    Failures
+      s1  failed at 50 ms    replaced by s1#2 at 350 ms
+      s4  failed at 6040 ms  replaced by s4#2 at 6340 ms
+
     Outcomes
       kitchen  committed
       cellar   committed
@@ -30,12 +34,12 @@ test "the example prints its outcomes, their sequence and the stock" with scenar
       3.  porch    takes B:5 C:2 after kitchen
 
     Final stock
-      A  ivory  30 boxes  version 1
-      B  ivory  15 boxes  version 2
-      C  ivory  10 boxes  version 1
-      D  slate  0 boxes   version 1
+      A  ivory  30 boxes  version 1  on s2 s1#2
+      B  ivory  15 boxes  version 2  on s3 s1#2
+      C  ivory  10 boxes  version 1  on s2 s4#2
+      D  slate  0 boxes   version 1  on s3 s4#2
 
-    Messages: 54 sent, 0 dropped, 0 repeated
+    Messages: 87 sent, 0 dropped, 0 repeated
 
     """
   with_tool(() => {
@@ -44,9 +48,9 @@ test "the example prints its outcomes, their sequence and the stock" with scenar
 }
 
 test "a plan can come from standard input, with a byte-order mark and no orders" with scenarios {
-  stdout =
-    "Outcomes\n  none\n\nOne at a time\n  none\n\nFinal stock\n  Å  blå  1 box  version 0\n\n"
-      + "Messages: 0 sent, 0 dropped, 0 repeated\n"
+  stdout = "Failures\n  none\n\nOutcomes\n  none\n\nOne at a time\n  none\n\n"
+    + "Final stock\n  Å  blå  1 box  version 0  on s1\n\n"
+    + "Messages: 0 sent, 0 dropped, 0 repeated\n"
   with_tool(() => {
     expect run_command("run -", input: "\u{feff}lot Å blå 1 on s1") == CommandResult { stdout }
   })

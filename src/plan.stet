@@ -2,6 +2,7 @@
 //
 //     lot NAME SHADE BOXES on SERVER...
 //     order NAME SHADE LOT:BOXES... [at MS] [confirmed MS]
+//     fail SERVER at MS
 import ./orders { LotId, OrderId, Quantity, Request, Want }
 import ./roster { Chain, ServerId }
 import ./stock { Count, Lot }
@@ -14,15 +15,25 @@ pub data PlannedLot { name: Text, opening: Lot, chain: Chain }
 // The clerk reads the lots at `opens`, and holds the order back until `confirmed`.
 pub data PlannedOrder { name: Text, request: Request, opens: Millis, confirmed: Millis }
 
+// Whichever server is in the seat at the time fails.
+pub data PlannedFailure { seat: Size, at: Millis }
+
 // An id is a position in one of these lists.
 pub data Plan {
   lots: List<PlannedLot> = [],
   orders: List<PlannedOrder> = [],
   servers: List<Text> = [],
+  failures: List<PlannedFailure> = [],
 }
 
 pub fn Plan.lot_name(self, id: LotId) -> Str { @lots[Int(id)].name }
 pub fn Plan.order_name(self, id: OrderId) -> Str { @orders[Int(id)].name }
+
+// The replacements of s1 are s1#2, s1#3 and so on. No name in a plan can have a #.
+pub fn Plan.server_name(self, id: ServerId) -> Text {
+  name = @servers[id.seat]
+  if id.generation == 1 { name } else { "{name}#{id.generation}" }
+}
 
 pub data Mistake { line_number: Int, message: Text }
 
@@ -45,6 +56,8 @@ type Parser {
   lot_ids: Map<Text, LotId> = Map(),
   server_ids: Map<Text, ServerId> = Map(),
   order_names: Set<Text> = Set(),
+  sole_holders: Set<ServerId> = Set(),  // The servers that have some lot's only replica.
+  failing: Set<ServerId> = Set(),
 }
 
 fn Parser.add_line(edit self, words: [Str]) {
@@ -58,7 +71,9 @@ fn Parser.add_line(edit self, words: [Str]) {
     ["lot", ..] => fail Problem { message: "expected lot NAME SHADE BOXES on SERVER..." }
     ["order", name, shade, ..] => @add_order(name, shade, words[3..])
     ["order", ..] => fail malformed_order()
-    [word, ..] => fail Problem { message: "expected lot or order, and not {word}" }
+    ["fail", server, "at", time] => @add_failure(server, time)
+    ["fail", ..] => fail Problem { message: "expected fail SERVER at MS" }
+    [word, ..] => fail Problem { message: "expected lot, order or fail, and not {word}" }
   }
 }
 
@@ -69,6 +84,11 @@ fn Parser.add_lot(edit self, name: Str, shade: Str, boxes: Str, servers: [Str]) 
   }
 
   chain = servers.map(server => @add_server(server))
+  if chain is [only] {
+    @sole_holders.add(only)
+    @check_no_lot_is_lost(only)
+  }
+
   @lot_ids[name] = LotId(@plan.lots.size)
   @plan.lots.push(PlannedLot { name, opening: Lot.new(shade, parse_count(boxes)), chain })
 }
@@ -79,6 +99,21 @@ fn Parser.add_server(edit self, name: Str) -> ServerId {
   @server_ids[name] = id
   @plan.servers.push(name)
   id
+}
+
+fn Parser.add_failure(edit self, name: Str, time: Str) {
+  id = @server_ids.get(name) else fail Problem { message: "no earlier line has a server {name}" }
+  @failing.add(id)
+  @check_no_lot_is_lost(id)
+  @plan.failures.push(PlannedFailure { seat: id.seat, at: parse_time(time) })
+}
+
+fn Parser.check_no_lot_is_lost(self, id: ServerId) {
+  if @failing.has(id) and @sole_holders.has(id) {
+    fail Problem {
+      message: "{@plan.server_name(id)} can't both fail and hold a lot's only replica",
+    }
+  }
 }
 
 fn Parser.add_order(edit self, name: Str, shade: Str, words: [Str]) {

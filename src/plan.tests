@@ -19,6 +19,7 @@ test "a plan's lots, servers and orders are numbered as they first appear" {
 }
 
 expect parse("") == Plan {}
+expect parse("{two_lots}fail s1 at 5").failures == [PlannedFailure { seat: 0, at: 5 }]
 
 fn times(suffix: Str) -> (Int, Int) {
   order = parse("{two_lots}order hall ivory A:1 {suffix}").orders[0]
@@ -44,7 +45,7 @@ fn mistake(lines: Str) -> Text {
 const order_form = "expected order NAME SHADE LOT:BOXES... [at MS] [confirmed MS]"
 
 test mistake {
-  "tile A"                                => "expected lot or order, and not tile"
+  "tile A"                                => "expected lot, order or fail, and not tile"
   "lot C ivory 5 on"                      => "expected lot NAME SHADE BOXES on SERVER..."
   "lot A slate 5 on s1"                   => "there's already a lot A"
   "lot C ivory 5 on s1 s3 s1"             => "lot C is on the same server twice"
@@ -52,6 +53,10 @@ test mistake {
   "lot C ivory 9223372036854775807 on s1" => "no mistake"
   "lot C ivory 9223372036854775808 on s1" => "expected a number of boxes below 2^63, and not 9223372036854775808"
   "lot C\u{1b} ivory 5 on s1"             => "a word has a character that can't be printed"
+  "fail s1"                               => "expected fail SERVER at MS"
+  "fail s9 at 5"                          => "no earlier line has a server s9"
+  "fail s2 at 5"                          => "s2 can't both fail and hold a lot's only replica"
+  "fail s1 at 5\nlot C ivory 5 on s1"     => "s1 can't both fail and hold a lot's only replica"
   "order x"                               => order_form
   "order x ivory at 5"                    => order_form
   "order x ivory A:1 at"                  => order_form

@@ -1,13 +1,14 @@
 // The text that's printed when a run has ended.
 import unicode
-import ./orders { Order, Refusal, Verdict }
+import ./orders { LotId, Order, Refusal, Verdict }
 import ./plan { Plan }
 import ./simulator { Run }
 
 // `sequence` is the committed orders, one at a time.
 pub fn describe(plan: Plan, run: Run, sequence: [Order]) -> Text {
   traffic = run.traffic
-  section("Outcomes", outcome_rows(plan, run))
+  section("Failures", failure_rows(plan, run))
+    + section("Outcomes", outcome_rows(plan, run))
     + section("One at a time", sequence_rows(plan, run, sequence))
     + section("Final stock", stock_rows(plan, run))
     + "Messages: {traffic.sent} sent, {traffic.dropped} dropped, {traffic.repeated} repeated"
@@ -20,6 +21,17 @@ fn section(title: Str, rows: [List<Text>]) -> Text {
   text + "\n"
 }
 
+fn failure_rows(plan: Plan, run: Run) -> List<List<Text>> {
+  run.failures.map(failure => {
+    replacement = plan.server_name(failure.server.replacement())
+    [
+      plan.server_name(failure.server),
+      "failed at {failure.at} ms",
+      "replaced by {replacement} at {failure.replaced_at} ms",
+    ]
+  })
+}
+
 fn outcome_rows(plan: Plan, run: Run) -> List<List<Text>> {
   run.outcomes.map(outcome => {
     name = plan.order_name(outcome.order.id)
@@ -30,7 +42,7 @@ fn outcome_rows(plan: Plan, run: Run) -> List<List<Text>> {
   })
 }
 
-fn explain(plan: Plan, id: orders.LotId, reason: Refusal) -> Text {
+fn explain(plan: Plan, id: LotId, reason: Refusal) -> Text {
   lot = plan.lots[Int(id)]
   match reason {
     :outdated(read, current) =>
@@ -61,6 +73,8 @@ fn constraints(plan: Plan, verdict: Verdict) -> Text {
 fn stock_rows(plan: Plan, run: Run) -> List<List<Text>> {
   List.filled_by(plan.lots.size, index => {
     lot = run.copies[index][0]
-    [plan.lots[index].name, lot.shade, lot.boxes.with_noun("box", "boxes"), "version {lot.version}"]
+    boxes = lot.boxes.with_noun("box", "boxes")
+    servers = run.chains[index].map(server => plan.server_name(server)).join(" ")
+    [plan.lots[index].name, lot.shade, boxes, "version {lot.version}", "on {servers}"]
   })
 }

@@ -5,16 +5,28 @@ import ./messages { Address, Envelope }
 import ./network { Conditions, Network, Traffic }
 import ./orders { LotId, OrderId }
 import ./plan { Plan }
+import ./roster { Chain, ServerId }
 import ./stock { Lot }
 
 const retry_ms = 200
+const replacement_ms = 300  // How long it takes to notice a failure and start a new server.
 
-// How a run ended. The lists follow the plan's orders and lots.
-pub data Run { outcomes: List<Outcome>, copies: List<List<Lot>>, traffic: Traffic }
+pub data Failure { server: ServerId, at: Int, replaced_at: Int }
+
+// How a run ended. `outcomes` follows the plan's orders, and `chains` and `copies` its lots.
+pub data Run {
+  outcomes: List<Outcome>,
+  chains: List<Chain>,
+  copies: List<List<Lot>>,
+  failures: List<Failure>,
+  traffic: Traffic,
+}
 
 pub fn run(plan: Plan, conditions: Conditions) -> Run {
   cluster = Cluster.new(plan.lots.map(lot => lot.opening), plan.lots.map(lot => lot.chain))
-  var simulator = Simulator { cluster, network: Network.new(conditions) }
+  seats = List.filled_by(plan.servers.size, seat => ServerId.first(seat))
+  var simulator = Simulator { cluster, network: Network.new(conditions), seats }
+  for failure in plan.failures { simulator.agenda.add(failure.at, :crash(failure.seat)) }
   for index, order in plan.orders {
     simulator.agenda.add(order.opens, :open(OrderId(index)))
     simulator.agenda.add(order.confirmed, :confirm(OrderId(index)))
@@ -24,11 +36,19 @@ pub fn run(plan: Plan, conditions: Conditions) -> Run {
   simulator.finish(plan)
 }
 
-type Task = open(OrderId) | confirm(OrderId) | deliver(Envelope) | retry(Address)
+type Task =
+  | open(OrderId)
+  | confirm(OrderId)
+  | deliver(Envelope)
+  | retry(Address)
+  | crash(seat: Size)
+  | replace(ServerId)
 
 type Simulator {
   cluster: Cluster,
   network: Network,
+  seats: List<ServerId>,  // The latest server in each seat.
+  failures: List<Failure> = [],
   agenda: Agenda = Agenda {},
   timers: Set<Address> = Set(),  // The nodes that have a retry on the agenda.
 }
@@ -42,7 +62,25 @@ fn Simulator.perform(edit self, task: Task, plan: Plan) {
       _ = @timers.swap_remove(node)
       @send(@cluster.retry(node))
     }
+    :crash(seat) => @crash(seat)
+    :replace(failed) => {
+      @seats[failed.seat] = failed.replacement()
+      @send(@cluster.replace(failed))
+    }
   }
+}
+
+// A failure is put off while its seat is empty, or while it would destroy a lot's last copy.
+fn Simulator.crash(edit self, seat: Size) {
+  server = @seats[seat]
+  if not @cluster.can_spare(server) {
+    @agenda.add(retry_ms, :crash(seat))
+    return
+  }
+
+  @cluster.crash(server)
+  @agenda.add(replacement_ms, :replace(server))
+  @failures.push(Failure { server, at: @agenda.now, replaced_at: @agenda.now + replacement_ms })
 }
 
 // Any message may be lost, so sending one starts its sender's timer.
@@ -65,7 +103,13 @@ fn Simulator.finish(self, plan: Plan) -> Run {
   })
 
   copies = List.filled_by(plan.lots.size, index => @cluster.copies(LotId(index)))
-  Run { outcomes, copies, traffic: @network.traffic }
+  Run {
+    outcomes,
+    chains: @cluster.chains(),
+    copies,
+    failures: @failures,
+    traffic: @network.traffic,
+  }
 }
 
 // Tasks in order of time. Those that are due together run in the order that they were added.

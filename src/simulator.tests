@@ -54,3 +54,12 @@ test "a seed repeats its run" (seed: Int) {
   orders = "order x ivory A:1 B:2\norder y ivory B:2 C:3"
   expect run_text(orders, seed) == run_text(orders, seed)
 }
+
+test "servers that are all told to fail at once take turns, and no lot is lost" (seed: Int) {
+  failures = "fail s1 at 30\nfail s2 at 30\nfail s3 at 30\nfail s1 at 30"
+  ended = run_text("order x ivory A:1 B:2 C:3\n{failures}", seed)
+  expect ended.verdicts() == [:committed([])]
+  expect ended.boxes() == [[9, 9], [8, 8], [7, 7]]
+  expect ended.failures.size == 4 and ended.failures.count(failure => failure.at == 30) == 1
+  expect ended.chains.all(chain => chain.all(server => server.generation > 1))
+}
