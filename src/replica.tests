@@ -58,3 +58,10 @@ test "a repeated order gets the same reason, even after the lot has changed" {
   _ = replica.settle(OrderId(1), committed)
   expect replica.offer(ticket(2, 11, 0)) == short
 }
+
+test "a copy has the hold, but not the orders behind it" {
+  var replica = held_replica()
+  _ = replica.offer(ticket(2, 1, 0))
+  var successor = replica.copy_for_successor()
+  expect successor.settle(OrderId(1), committed) == Release { ticket: ticket(1, 4, 0), waiting: [] }
+}

@@ -1,0 +1,223 @@
+// Runs small, crowded clusters under schedules that are far worse than the simulator's. Any message
+// that was ever sent may arrive at any time or never, and failures and timers come at any step.
+import random
+import ./audit
+import ./clerk { Outcome }
+import ./cluster { Cluster }
+import ./messages { Address, Envelope }
+import ./orders { LotId, OrderId, Request, Verdict, Want }
+import ./roster { Chain, ServerId }
+import ./stock { Lot }
+
+const seat_count = 4
+const step_count = 400
+
+table Move        | most_weight: F64 | rarity: Int {
+  deliver         | 10.0             | 0
+  deliver_old     | 4.0              | 2
+  lose            | 4.0              | 1
+  retry           | 6.0              | 1
+  next_order      | 1.0              | 1
+  fail_or_replace | 4.0              | 1
+}
+
+type World {
+  rng: random.Rng,
+  opening: List<Lot>,
+  first_chains: List<Chain>,
+  cluster: Cluster,
+  seats: List<ServerId>,
+  down: Set<ServerId> = Set(),
+  requests: List<Request> = [],
+  confirmed: Int = 0,
+  in_flight: List<Envelope> = [],
+  ever_sent: List<Envelope> = [],
+  did_commit: Map<OrderId, Bool> = Map(),  // What any message has said of each order.
+}
+
+fn World.new(take rng: random.Rng) -> World {
+  seats = List.filled_by(seat_count, seat => ServerId.first(seat))
+  opening = List.filled_by(rng.between(1, 3), _ => Lot.new("ivory", rng.between(0, 60)))
+  chains: List<Chain> = opening.map(_ => rng.sample(seats, rng.between(1, 3)))
+  World { rng, opening, first_chains: chains, cluster: Cluster.new(opening, chains), seats }
+}
+
+fn World.random_request(edit self) -> Request {
+  lots = @rng.sample(List.filled_by(@opening.size, lot => lot), @rng.between(1, @opening.size))
+  wants = lots.sorted().map(lot => Want { lot: LotId(lot), boxes: @rng.between(1, 8) })
+  Request { shade: if @rng.below(20) == 0 { "slate" } else { "ivory" }, wants }
+}
+
+fn World.nodes(self) -> List<Address> {
+  @seats.map(id => Address.server(id))
+    + List.filled_by(@requests.size, id => Address.clerk(OrderId(id)))
+    + [Address.keeper]
+}
+
+fn World.send(edit self, envelopes: [Envelope]) {
+  for envelope in envelopes {
+    match envelope.message {
+      :prepare(ticket) => @expect_holder(envelope.to, ticket.order.id, ticket.line().lot)
+      :settle(lot, order, verdict) => {
+        @expect_holder(envelope.to, order, lot)
+        @expect_one_fate(order, verdict)
+      }
+      :answer(verdict) => if envelope.to is :clerk(order) { @expect_one_fate(order, verdict) }
+      else => {}
+    }
+  }
+
+  @in_flight.extend(envelopes)
+  @ever_sent.extend(envelopes)
+}
+
+// An order passes through just the servers that hold its lots.
+fn World.expect_holder(self, node: Address, order: OrderId, lot: LotId) {
+  expect @requests[Int(order)].wants.any(want => want.lot == lot)
+  expect node is :server(id) and @first_chains[Int(lot)].any(first => first.seat == id.seat)
+}
+
+// Nobody ever says that an order committed, if anyone has said that it was rejected.
+fn World.expect_one_fate(edit self, order: OrderId, verdict: Verdict) {
+  is_commit = verdict is :committed(_)
+  expect @did_commit.get_or_insert(order, is_commit) == is_commit
+}
+
+fn World.make(edit self, move: Move) {
+  match move {
+    :deliver | :lose => if not @in_flight.is_empty() {
+      envelope = @in_flight.swap_remove(@rng.below(@in_flight.size))
+      if move == :deliver { @send(@cluster.deliver(envelope)) }
+    }
+    :deliver_old => if @rng.choice(@ever_sent) is some(envelope) {
+      @send(@cluster.deliver(envelope))
+    }
+    :retry => if @rng.choice(@nodes()) is some(node) { @send(@cluster.retry(node)) }
+    :next_order => if @confirmed < @requests.size and @rng.below(3) > 0 {
+      @confirm()
+    } else {
+      @open()
+    }
+    :fail_or_replace => {
+      id = @seats[@rng.below(seat_count)]
+      if @down.has(id) {
+        @replace(id)
+      } else if @cluster.can_spare(id) {
+        @cluster.crash(id)
+        @down.add(id)
+      }
+    }
+  }
+}
+
+fn World.open(edit self) {
+  request = @random_request()
+  @requests.push(request)
+  @send(@cluster.open(OrderId(@requests.size - 1), request))
+}
+
+fn World.confirm(edit self) {
+  @send(@cluster.confirm(OrderId(@confirmed)))
+  @confirmed += 1
+}
+
+fn World.replace(edit self, id: ServerId) {
+  _ = @down.swap_remove(id)
+  @seats[id.seat] = id.replacement()
+  @send(@cluster.replace(id))
+}
+
+// Once nothing more goes wrong, every node has to fall quiet.
+fn World.calm_down(edit self) {
+  for id in @down.keys() { @replace(id) }
+  while @confirmed < @requests.size { @confirm() }
+  for _round in 0..20 {
+    while not @in_flight.is_empty() { @make(:deliver) }
+    for node in @nodes() { @send(@cluster.retry(node)) }
+    if @in_flight.is_empty() { return }
+  }
+
+  panic("the nodes are stuck")
+}
+
+// Replays the sequence on plain numbers. Returns the boxes that each lot had at each version.
+fn World.histories(self, outcomes: [Outcome], sequence: [OrderId]) -> List<List<Int>> {
+  var histories = @opening.map(lot => List.filled(1, lot.boxes))
+  for id in sequence {
+    request = @requests[Int(id)]
+    expect request.shade == "ivory"
+    for index, want in request.wants {
+      edit history = histories[Int(want.lot)]
+      version = history.size - 1
+      expect outcomes[Int(id)].order.lines[index].version == version
+      expect history[version] >= want.boxes
+      history.push(history[version] - want.boxes)
+    }
+  }
+
+  histories
+}
+
+// An order's constraints name just the last order before it on each of its lots.
+fn expect_exact_constraints(outcomes: [Outcome], sequence: [OrderId]) {
+  var last_takers = Map<LotId, OrderId>()
+  for id in sequence {
+    outcome = outcomes[Int(id)]
+    expected = Set.of(outcome.order.lines.filter_map(line => last_takers.get(line.lot)))
+    expect outcome.verdict is :committed(after) and after.sorted() == expected.keys().sorted()
+    for line in outcome.order.lines { last_takers[line.lot] = id }
+  }
+}
+
+fn World.expect_rules_held(self) {
+  outcomes = List.filled_by(@requests.size, id => {
+    copy (@cluster.outcome(OrderId(id)) else panic("an order has no answer"))
+  })
+
+  copies = List.filled_by(@opening.size, lot => @cluster.copies(LotId(lot)))
+  sequence = audit.one_at_a_time(@opening, outcomes, copies).map(order => order.id)
+  committed = outcomes.filter(outcome => outcome.verdict is :committed(_))
+  expect sequence.sorted() == committed.map(outcome => outcome.order.id)
+
+  expect_exact_constraints(outcomes, sequence)
+
+  histories = @histories(outcomes, sequence)
+  for lot, history in histories {
+    expect copies[lot].map(held => held.boxes)
+      == List.filled(@first_chains[lot].size, history[history.size - 1])
+  }
+
+  for outcome in outcomes {
+    :rejected(lot, reason) = outcome.verdict else continue
+    line =
+      outcome.order.lines.first_where(each => each.lot == lot) else panic("not the order's lot")
+    history = histories[Int(lot)]
+    expect match reason {
+      :outdated(read, current) => line.version == read < current < history.size
+      :short(has) => history[line.version] == has < line.boxes
+      :wrong_shade => outcome.order.shade != "ivory"
+    }
+  }
+}
+
+// Each world has its own mix of moves, so that some are stormy and others nearly calm.
+fn try_world(take rng: random.Rng) {
+  weights = Move.all.map(move => move.most_weight * rng.float().powi(move.rarity))
+  var world = World.new(rng)
+  for _ in 0..step_count {
+    move = world.rng.weighted(weights) else panic("the weights are positive")
+    world.make(Move.all[move])
+  }
+
+  world.calm_down()
+  world.expect_rules_held()
+}
+
+test "the rules hold in 10,000 fixed worlds" {
+  set_time_limit(300s)
+  for seed in 0..10_000 { try_world(random.new(seed)) }
+}
+
+test "the rules hold in any world" (seed: Int) {
+  for index in 0..5 { try_world(random.stream(seed, index)) }
+}
