@@ -71,6 +71,8 @@ pub fn Cluster.retry(self, node: Address) -> List<Envelope> {
   outbox.envelopes
 }
 
+pub fn Cluster.is_running(self, id: ServerId) -> Bool { @servers.has(id) }
+
 // Whether the server is running, and each of its lots has a finished copy on another that is.
 pub fn Cluster.can_spare(self, id: ServerId) -> Bool {
   server = @servers.get(id) else return false
@@ -92,7 +94,7 @@ pub fn Cluster.crash(edit self, id: ServerId) {
 
 // Starts an empty server in place of one that has crashed, and has the keeper announce it.
 pub fn Cluster.replace(edit self, failed: ServerId) -> List<Envelope> {
-  require not @servers.has(failed)
+  require not @is_running(failed)
 
   servers = @servers.map((id, _) => Address.server(id))
   clerks = @clerks.filter_map((id, clerk) => if clerk.outcome() is none {

@@ -6,6 +6,7 @@ import ./network { Conditions, DropPercent, RepeatPercent }
 import ./plan { Plan }
 import ./report
 import ./simulator
+import ./timeline
 
 // Simulates tile orders that are validated along chains of servers.
 data Options { command: Command }
@@ -17,6 +18,7 @@ data RunOptions {
   seed: Int = 1,              // decides what the network does
   drop: DropPercent = 10,     // the percentage of messages that are lost
   repeat: RepeatPercent = 5,  // the percentage of the others that arrive twice
+  trace: Bool,                // first print every message and failure
 }
 
 Options is cli.Cli { command as "COMMAND" }
@@ -45,7 +47,12 @@ fn run(file: cli.FileOrDash, options: RunOptions) -> u8 {
 
 fn simulate_plan(plan: Plan, options: RunOptions) {
   conditions = Conditions { seed: options.seed, drop: options.drop, repeat: options.repeat }
-  ended = simulator.run(plan, conditions)
+  ended = simulator.run(plan, conditions, (time, event) => {
+    if options.trace { Console.print(timeline.describe(plan, time, event)) }
+  })
+
+  if options.trace { Console.print("") }
+
   sequence = audit.one_at_a_time(plan.lots.map(lot => lot.opening), ended.outcomes, ended.copies)
   Console.print(report.describe(plan, ended, sequence))
 }

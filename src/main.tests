@@ -66,3 +66,31 @@ test "bad input exits with 2" with scenarios {
     expect run_command("run showroom.plan --drop 100").exit_code == 2
   })
 }
+
+test "--trace shows an order going out, losing its server, and coming back" with scenarios {
+  input = "lot A ivory 9 on s1 s2\nlot B ivory 9 on s3\n"
+    + "order x ivory A:1\norder y ivory A:2 B:3 at 1000\nfail s2 at 1030"
+  expected = [
+    "    13 ms  x's clerk -> s2: read A",
+    "    22 ms  s2 -> x's clerk: A is at version 0",
+    "  1030 ms  s2 fails",
+    "  1031 ms  y's clerk -> s1: check y on A (dropped)",
+    "  1215 ms  y's clerk -> s1: check y on A",
+    "  1233 ms  s1 -> s2: check y on A after x (nobody there)",
+    "  1330 ms  s2#2 replaces s2",
+    "  1336 ms  the keeper -> s1: use roster 1",
+    "  1336 ms  s2#2 -> s1: send a copy of A",
+    "  1337 ms  s1 -> the keeper: using roster 1",
+    "  1342 ms  s1 -> s2#2: copy of A at version 1",
+    "  1355 ms  s2#2 -> s3: check y on B after x",
+    "  1356 ms  s3 -> s2#2: commit y on A",
+    "  1374 ms  s2#2 -> s1: commit y on A",
+    "  1392 ms  s1 -> y's clerk: committed",
+  ]
+  with_tool(() => {
+    traced = run_command("run - --seed 3 --repeat 0 --trace", input: input).stdout
+    (events, report) = traced.cut_text("\n\n")
+    expect events.lines().filter(line => expected.has(line)) == expected
+    expect report == run_command("run - --seed 3 --repeat 0", input: input).stdout
+  })
+}

@@ -1,6 +1,6 @@
 // The text that's printed when a run has ended.
 import unicode
-import ./orders { LotId, Order, Refusal, Verdict }
+import ./orders { LotId, Order, OrderId, Refusal }
 import ./plan { Plan }
 import ./simulator { Run }
 
@@ -56,17 +56,15 @@ fn sequence_rows(plan: Plan, run: Run, sequence: [Order]) -> List<List<Text>> {
   List.filled_by(sequence.size, index => {
     order = sequence[index]
     lines = order.lines.map(line => "{plan.lot_name(line.lot)}:{line.boxes}").join(" ")
-    after = constraints(plan, run.outcomes[Int(order.id)].verdict)
-    ["{index + 1}.", plan.order_name(order.id), "takes {lines}{after}"]
+    :committed(after) =
+      run.outcomes[Int(order.id)].verdict else panic("the sequence has only commits")
+    ["{index + 1}.", plan.order_name(order.id), "takes {lines}{constraints(plan, after)}"]
   })
 }
 
-fn constraints(plan: Plan, verdict: Verdict) -> Text {
-  if verdict is :committed(after) and not after.is_empty() {
-    " after {after.map(id => plan.order_name(id)).join(" ")}"
-  } else {
-    ""
-  }
+// Text to add to an order's line, which names the orders that have to come first.
+pub fn constraints(plan: Plan, after: [OrderId]) -> Text {
+  if after.is_empty() { "" } else { " after {after.map(id => plan.order_name(id)).join(" ")}" }
 }
 
 // The audit has checked that a lot's replicas agree, so this shows the head's.

@@ -22,7 +22,15 @@ pub data Run {
   traffic: Traffic,
 }
 
-pub fn run(plan: Plan, conditions: Conditions) -> Run {
+pub type Event =
+  | delivered(Envelope)
+  | dropped(Envelope)
+  | undeliverable(Envelope)  // It arrived at a server that has failed.
+  | failed(ServerId)
+  | replaced(ServerId)
+
+// `watch` is told of each event, and its time in milliseconds.
+pub fn run(plan: Plan, conditions: Conditions, watch: fn(Int, Event)) -> Run {
   cluster = Cluster.new(plan.lots.map(lot => lot.opening), plan.lots.map(lot => lot.chain))
   seats = List.filled_by(plan.servers.size, seat => ServerId.first(seat))
   var simulator = Simulator { cluster, network: Network.new(conditions), seats }
@@ -32,7 +40,10 @@ pub fn run(plan: Plan, conditions: Conditions) -> Run {
     simulator.agenda.add(order.confirmed, :confirm(OrderId(index)))
   }
 
-  while simulator.agenda.next() is some(task) { simulator.perform(task, plan) }
+  while simulator.agenda.next() is some(task) {
+    for envelope in simulator.perform(task, plan, watch) { simulator.send(envelope, watch) }
+  }
+
   simulator.finish(plan)
 }
 
@@ -53,42 +64,52 @@ type Simulator {
   timers: Set<Address> = Set(),  // The nodes that have a retry on the agenda.
 }
 
-fn Simulator.perform(edit self, task: Task, plan: Plan) {
+// Returns the messages that the task made a node send.
+fn Simulator.perform(edit self, task: Task, plan: Plan, watch: fn(Int, Event)) -> List<Envelope> {
   match task {
-    :open(id) => @send(@cluster.open(id, plan.orders[Int(id)].request))
-    :confirm(id) => @send(@cluster.confirm(id))
-    :deliver(envelope) => @send(@cluster.deliver(envelope))
+    :open(id) => @cluster.open(id, plan.orders[Int(id)].request)
+    :confirm(id) => @cluster.confirm(id)
+    :deliver(envelope) => {
+      is_down = envelope.to is :server(id) and not @cluster.is_running(id)
+      watch(@agenda.now, if is_down { :undeliverable(envelope) } else { :delivered(envelope) })
+      @cluster.deliver(envelope)
+    }
     :retry(node) => {
       _ = @timers.swap_remove(node)
-      @send(@cluster.retry(node))
+      @cluster.retry(node)
     }
-    :crash(seat) => @crash(seat)
+    :crash(seat) => {
+      @crash(seat, watch)
+      []
+    }
     :replace(failed) => {
+      watch(@agenda.now, :replaced(failed))
       @seats[failed.seat] = failed.replacement()
-      @send(@cluster.replace(failed))
+      @cluster.replace(failed)
     }
   }
 }
 
 // A failure is put off while its seat is empty, or while it would destroy a lot's last copy.
-fn Simulator.crash(edit self, seat: Size) {
+fn Simulator.crash(edit self, seat: Size, watch: fn(Int, Event)) {
   server = @seats[seat]
   if not @cluster.can_spare(server) {
     @agenda.add(retry_ms, :crash(seat))
     return
   }
 
+  watch(@agenda.now, :failed(server))
   @cluster.crash(server)
   @agenda.add(replacement_ms, :replace(server))
   @failures.push(Failure { server, at: @agenda.now, replaced_at: @agenda.now + replacement_ms })
 }
 
 // Any message may be lost, so sending one starts its sender's timer.
-fn Simulator.send(edit self, envelopes: [Envelope]) {
-  for envelope in envelopes {
-    for delay in @network.carry() { @agenda.add(delay, :deliver(envelope)) }
-    @start_timer(envelope.from)
-  }
+fn Simulator.send(edit self, envelope: Envelope, watch: fn(Int, Event)) {
+  delays = @network.carry()
+  if delays.is_empty() { watch(@agenda.now, :dropped(envelope)) }
+  for delay in delays { @agenda.add(delay, :deliver(envelope)) }
+  @start_timer(envelope.from)
 }
 
 fn Simulator.start_timer(edit self, node: Address) {

@@ -9,7 +9,7 @@ const lots = """
   """
 
 fn run_text(orders: Str, seed: Int, drop: DropPercent = 30) -> Run {
-  run(plan.parse(lots + orders), Conditions { seed, drop, repeat: 20 })
+  run(plan.parse(lots + orders), Conditions { seed, drop, repeat: 20 }, (_, _) => {})
 }
 
 fn Run.verdicts(self) -> List<Verdict> { @outcomes.map(outcome => outcome.verdict) }

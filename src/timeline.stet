@@ -1,0 +1,51 @@
+// The lines that --trace prints, one for each event.
+import ./messages { Address, Envelope, Message }
+import ./plan { Plan }
+import ./report
+import ./simulator { Event }
+
+pub fn describe(plan: Plan, time: Int, event: Event) -> Text {
+  what = match event {
+    :delivered(envelope) => describe_envelope(plan, envelope)
+    :dropped(envelope) => "{describe_envelope(plan, envelope)} (dropped)"
+    :undeliverable(envelope) => "{describe_envelope(plan, envelope)} (nobody there)"
+    :failed(id) => "{plan.server_name(id)} fails"
+    :replaced(id) => "{plan.server_name(id.replacement())} replaces {plan.server_name(id)}"
+  }
+
+  "{"{time}".pad_start(6)} ms  {what}"
+}
+
+fn describe_envelope(plan: Plan, envelope: Envelope) -> Text {
+  message = describe_message(plan, envelope.message)
+  "{node_name(plan, envelope.from)} -> {node_name(plan, envelope.to)}: {message}"
+}
+
+fn node_name(plan: Plan, node: Address) -> Text {
+  match node {
+    :server(id) => plan.server_name(id)
+    :clerk(order) => "{plan.order_name(order)}'s clerk"
+    :keeper => "the keeper"
+  }
+}
+
+fn describe_message(plan: Plan, message: Message) -> Text {
+  match message {
+    :read(lot) => "read {plan.lot_name(lot)}"
+    :version(lot, version) => "{plan.lot_name(lot)} is at version {version}"
+    :prepare(ticket) => {
+      lot = plan.lot_name(ticket.line().lot)
+      "check {plan.order_name(ticket.order.id)} on {lot}{report.constraints(plan, ticket.after)}"
+    }
+    :settle(lot, order, verdict) => {
+      action = if verdict is :committed(_) { "commit" } else { "reject" }
+      "{action} {plan.order_name(order)} on {plan.lot_name(lot)}"
+    }
+    :answer(:committed(_)) => "committed"
+    :answer(:rejected(_, _)) => "rejected"
+    :announce(roster) => "use roster {roster.epoch}"
+    :heard(epoch) => "using roster {epoch}"
+    :fetch(lot) => "send a copy of {plan.lot_name(lot)}"
+    :state(lot, replica) => "copy of {plan.lot_name(lot)} at version {replica.lot.version}"
+  }
+}
