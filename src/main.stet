@@ -2,6 +2,7 @@ import cli
 import io
 import system
 import ./audit
+import ./invent
 import ./network { Conditions, DropPercent, RepeatPercent }
 import ./plan { Plan }
 import ./report
@@ -13,6 +14,7 @@ data Options { command: Command }
 
 type Command =
   | run(plan: cli.FileOrDash, RunOptions)  // simulate a plan, and print how it ends
+  | invent(invent.Shape)                   // print a random plan
 
 data RunOptions {
   seed: Int = 1,              // decides what the network does
@@ -28,6 +30,10 @@ fn main() -> u8 {
   options = cli.read<Options>("tiles") catch e { return cli.report(e) }
   match options.command {
     :run(file, run_options) => run(file, run_options)
+    :invent(shape) => {
+      invent.write_plan(shape, line => Console.print(line))
+      0
+    }
   }
 }
 

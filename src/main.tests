@@ -94,3 +94,67 @@ test "--trace shows an order going out, losing its server, and coming back" with
     expect report == run_command("run - --seed 3 --repeat 0", input: input).stdout
   })
 }
+
+// The rest of this file checks a report against its plan, from their text alone.
+fn lines_of(text: Str) -> List<List<Str>> { text.lines().map(line => line.words().list()) }
+
+fn section(report: Str, title: Str) -> List<List<Str>> {
+  (_, some(rest)) = report.cut_text("{title}\n") else panic("a section is missing")
+  lines_of(rest.cut_text("\n\n").0).filter(words => words != ["none"])
+}
+
+fn number(word: Str) -> Int { word.to_int() else panic("not a number") }
+
+fn expect_report_replays(plan_text: Str, report: Str) {
+  var boxes = Map<Str, Int>(), shades = Map<Str, Str>(), orders = Map<Str, List<Str>>()
+  for words in lines_of(plan_text) {
+    if words[0] == "lot" {
+      shades[words[1]] = words[2]
+      boxes[words[1]] = number(words[3])
+    }
+
+    if words[0] == "order" { orders[words[1]] = words }
+  }
+
+  outcomes = section(report, "Outcomes")
+  sequence = section(report, "One at a time").map(words => words[1])
+  expect outcomes.map(words => words[0]) == orders.keys()
+  expect outcomes.filter(words => words[1] == "committed").map(words => words[0]).sorted()
+    == sequence.sorted()
+
+  for name in sequence {
+    for word in orders[name] {
+      (lot, some(count)) = word.cut(':') else continue
+      boxes[lot] -= number(count)
+      expect boxes[lot] >= 0 and shades[lot] == orders[name][2]
+    }
+  }
+
+  expect Map.of(section(report, "Final stock"), words => (words[0], number(words[2]))) == boxes
+}
+
+type Small = Int where 1 <= it <= 8
+
+test "the printed sequence of an invented plan replays to the printed stock" (
+  seed: u16,
+  lots: Small,
+  failures: Small,
+  drop: Small,
+) with scenarios {
+  with_tool(() => {
+    shape = "--lots {lots} --orders 30 --replicas {2 + seed % 2} --failures {failures}"
+    input = run_command("invent --seed {seed} {shape}").stdout
+    result = run_command("run - --seed {seed} --drop {(drop - 1) * 10}", input: input)
+    expect result.exit_code == 0 and section(result.stdout, "Failures").size == failures
+    expect result.stdout.contains("committed")
+    expect_report_replays(input, result.stdout)
+  })
+}
+
+test "invent refuses a shape that can't be run" with scenarios {
+  with_tool(() => {
+    expect run_command("invent --replicas 6").stderr.contains("can't be more than --servers")
+    expect run_command("invent --replicas 1").stderr.contains("wouldn't survive --failures")
+    expect run_command("invent --replicas 1 --failures 0 --orders 0").exit_code == 0
+  })
+}
