@@ -12,6 +12,7 @@ pub type Server {
   pub readonly id: ServerId,
   pub readonly replicas: Map<LotId, Replica>,
   roster: Frozen<Roster>,
+  busy: Set<LotId> = Set(),     // The lots that are held for an order that has been sent on.
   missing: Set<LotId> = Set(),  // A replacement ignores these lots until it has copied them.
 }
 
@@ -50,10 +51,10 @@ pub fn Server.receive(edit self, from: Address, message: Message, edit outbox: O
 // Sends each held order out again. That also recovers a lost verdict, which the next server
 // repeats.
 pub fn Server.retry(self, edit outbox: Outbox) {
-  for _, replica in @replicas {
-    if replica.held is some(ticket) and @next_hop(ticket) is some((server, onward)) {
-      outbox.send(:server(server), :prepare(onward))
-    }
+  for lot in @busy {
+    held = @replicas[lot].held else panic("a busy lot is held")
+    (server, onward) = @next_hop(held) else panic("the end of a chain never keeps a hold")
+    outbox.send(:server(server), :prepare(onward))
   }
 
   for lot in @missing {
@@ -91,6 +92,7 @@ fn Server.prepare(edit self, ticket: Ticket, edit outbox: Outbox) {
 // Sends on an order that a lot has just been held for, or commits it if its chain ends here.
 fn Server.advance(edit self, held: Ticket, edit outbox: Outbox) {
   if @next_hop(held) is some((server, onward)) {
+    @busy.add(held.line().lot)
     outbox.send(:server(server), :prepare(onward))
   } else {
     // The end of a chain settles at once, so nothing has had time to queue behind the order.
@@ -108,6 +110,7 @@ fn Server.settle(
 ) -> List<Ticket> {
   edit replica = @replicas.get(lot) else return []
   release = replica.settle(order, verdict) else return []
+  _ = @busy.swap_remove(lot)
   @send_back(release.ticket, verdict, edit outbox)
   release.waiting
 }
