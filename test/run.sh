@@ -1,0 +1,69 @@
+#!/bin/sh
+# Runs the built program on large and crowded plans, and replays each report against its plan.
+set -e
+
+check() {
+  "$PROGRAM" run plan "$@" > report
+  awk '
+    function broken(why) { print why ": " $0; failed = 1; exit 1 }
+    FILENAME == "plan" {
+      if ($1 == "lot") { boxes[$2] = $4; lots++ }
+      if ($1 == "order") { order[$2] = $0; orders++ }
+      next
+    }
+    /^[A-Z]/ { section = $1; next }
+    NF < 2 { next }
+    section == "Outcomes" { answers++; if ($2 == "committed") { due[$1] = 1; commits++ } }
+    section == "One" {
+      if (!due[$2]) broken("not committed, or listed twice")
+      due[$2] = 0
+      replayed++
+      count = split(order[$2], words, " ")
+      for (i = 4; i <= count; i++) {
+        if (split(words[i], want, ":") == 2 && (boxes[want[1]] -= want[2]) < 0) broken("overdrawn")
+      }
+    }
+    section == "Final" { stocked++; if (boxes[$1] != $3) broken("the replay leaves " boxes[$1]) }
+    END {
+      if (failed) exit 1
+      if (answers != orders || stocked != lots || replayed != commits || !commits) broken("incomplete")
+    }
+  ' plan report
+}
+
+# Many orders, with servers failing all along.
+"$PROGRAM" invent --lots 1000 --orders 100000 --servers 50 --replicas 3 --failures 200 > plan
+check
+
+# Many lots on each server.
+"$PROGRAM" invent --lots 100000 --orders 50000 --failures 5 > plan
+check
+
+# The worst network that's allowed.
+"$PROGRAM" invent > plan
+check --drop 99 --repeat 100
+
+# One order along a chain of 2,000 servers.
+awk 'BEGIN {
+  for (i = 1; i <= 1000; i++) { print "lot L" i " ivory 5 on a" i " b" i; wants = wants " L" i ":5" }
+  print "order long ivory" wants
+  print "fail b500 at 20000"
+}' > plan
+check
+
+# A thousand orders for the last box, all at once.
+awk 'BEGIN {
+  print "lot A ivory 1000 on s1 s2\nlot B ivory 1 on s3 s4"
+  for (i = 1; i <= 1000; i++) print "order o" i " ivory A:1 B:1"
+  print "fail s1 at 40"
+}' > plan
+check
+test "$(grep -c committed report)" = 1
+
+# The largest numbers that a plan can have.
+cat > plan <<END
+lot A ivory 9223372036854775807 on s1 s2
+order all ivory A:9223372036854775807 at 1000000000000000
+fail s1 at 1000000000000000
+END
+check
