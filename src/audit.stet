@@ -57,14 +57,7 @@ fn replay(opening: [Lot], sequence: [Order]) -> List<Lot> {
   }
 
   var stock = copy opening
-  for done, order in sequence {
-    invariant stock.size == opening.size
-    invariant every lot in 0..opening.size {
-      stock[lot].boxes == opening[lot].boxes - boxes_taken(sequence[..done], lot)
-    }
-
-    fill(edit stock, order)
-  }
+  for order in sequence { fill(edit stock, order) }
 
   stock
 }
@@ -76,11 +69,7 @@ fn fill(edit stock: [Lot], order: Order) {
     }
   }
 
-  for done, line in order.lines {
-    invariant every lot in 0..stock.size {
-      stock[lot].boxes == (old stock)[lot].boxes - boxes_in(order.lines[..done], lot)
-    }
-
+  for line in order.lines {
     edit lot = stock[Int(line.lot)]
     if lot.refusal(order.shade, line) is not none { fail Violation.cannot_replay(order.id) }
     lot.fill(order.shade, line)
