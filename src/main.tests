@@ -158,3 +158,11 @@ test "invent refuses a shape that can't be run" with scenarios {
     expect run_command("invent --replicas 1 --failures 0 --orders 0").exit_code == 0
   })
 }
+
+test "--trace shows a rejection on its way back" with scenarios {
+  with_tool(() => {
+    traced = run_command("run showroom.plan --drop 0 --trace").stdout
+    expect traced.contains("s1#2 -> s2: reject terrace on A\n")
+    expect traced.contains("s2 -> terrace's clerk: rejected\n")
+  })
+}
