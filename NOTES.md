@@ -18,3 +18,20 @@
 5. Every order gets an answer, whatever is dropped or replaced, and no order is rejected without
    a true reason.
 6. An order passes through just the servers that hold its lots, in one fixed order.
+
+## Other rules
+- A server is replaced only once it has really stopped, and never comes back. The nodes' rules rely
+  on that, and the keeper itself never fails.
+- A failure is put off while it would destroy a lot's last finished copy, or while that server
+  awaits its replacement. The report gives the time at which it happened. A plan is refused if it
+  fails a server that has a lot's only replica.
+- A message takes 1 to 20 ms, and its repeat up to a second. A node repeats itself every 200 ms, and
+  a replacement starts 300 ms after the failure.
+- A lost read is repeated, so an order may see a later version than the one at its `at` time. Just
+  after a replacement, it may see a version that's one behind, and is then rejected as outdated.
+- An order is rejected at the first lot of its chain that can't fill it. That lot checks the shade,
+  then the version, then the count.
+- Orders with no constraint between them may be printed in either order, whatever their times.
+- A lot or a server has to appear in a `lot` line before an order or a failure names it. An order
+  names each lot once, for at least one box. Names and shades are compared exactly, case included.
+- Counts are below 2^63 and times are at most 10^15 ms. `--drop` is at most 99, so that a run ends.
