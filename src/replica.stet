@@ -10,30 +10,39 @@ pub type Replica {
   pub readonly last_taker: OrderId? = none,  // The order that made the lot's current version.
   pub readonly held: Ticket? = none,
   pub readonly verdicts: Map<OrderId, Verdict> = Map(),
-  waiting: Map<OrderId, Ticket> = Map(),  // The orders behind the held one, as they arrived.
+  pub readonly waiting: Map<OrderId, Ticket> = Map(),  // Behind the held order, as they arrived.
 }
   // An order that was let through can still be filled, however long its verdict takes.
   claim if @held is some(ticket) { @lot.can_fill(ticket.order.shade, ticket.line()) }
   // An order that has its verdict can't take boxes again.
   claim if @held is some(ticket) { not @verdicts.has(ticket.order.id) }
+  // No order is left waiting for a lot that's free.
+  claim if @held is none { @waiting.is_empty() }
 
 pub type Response =
   | pass(Ticket)  // The lot is now held for the order, which goes on with this ticket.
   | wait
   | answer(Verdict)
 
-pub fn Replica.new(take lot: Lot) -> Replica { Replica { lot } }
+pub fn Replica.new(take lot: Lot) -> Replica {
+  claim result.lot == lot and result.last_taker is none
+  claim result.held is none and result.verdicts.is_empty()
+
+  Replica { lot }
+}
 
 // The state that a new tail starts from. The waiting orders stay behind, or the new tail could let
 // one through that this replica hasn't.
 pub fn Replica.copy_for_successor(self) -> Replica {
   claim result.lot == @lot and result.last_taker == @last_taker and result.held == @held
-  claim identical(result.verdicts, @verdicts)
+  claim identical(result.verdicts, @verdicts) and result.waiting.is_empty()
 
   Replica { lot: @lot, last_taker: @last_taker, held: @held, verdicts: @verdicts }
 }
 
 pub fn Replica.is_held_for(self, id: OrderId) -> Bool {
+  claim result == (@held?.order.id == id)
+
   @held is some(ticket) and ticket.order.id == id
 }
 
@@ -41,24 +50,49 @@ pub fn Replica.is_held_for(self, id: OrderId) -> Bool {
 pub fn Replica.offer(edit self, ticket: Ticket) -> Response {
   spec id = ticket.order.id
   spec is_new = not (old @verdicts).has(id) and not (old self).is_held_for(id)
+  spec can_fill = (old @lot).can_fill(ticket.order.shade, ticket.line())
 
   // Nothing is taken on the way out, no hold is broken, and no verdict changes.
   claim @lot == old @lot and @last_taker == old @last_taker
   claim @held == if result is :pass(onward) { some(onward) } else { old @held }
   claim every other, verdict in old @verdicts { @verdicts.get(other) == verdict }
 
-  // An order passes exactly when the lot is free and can fill it. It gathers the last taker.
-  claim (result is :pass(_))
-    == (is_new and old @held is none and @lot.can_fill(ticket.order.shade, ticket.line()))
+  // An order passes exactly when the lot is free and can fill it. It gathers the last taker, and
+  // nothing else.
+  claim (result is :pass(_)) == (is_new and old @held is none and can_fill)
   claim if result is :pass(onward) {
     onward.order == ticket.order
       and onward.step == ticket.step
-      and (if @last_taker is some(taker) { onward.after.has(taker) })
-      and every earlier in ticket.after { onward.after.has(earlier) }
+      and onward.after == gathered(ticket.after, @last_taker)
+  }
+
+  // A new order is answered exactly when the lot can't fill it, at this version or any later one.
+  // The answer is a rejection, and its reason is true.
+  claim if is_new {
+    (result is :answer(_)) == (not can_fill and ticket.line().version <= @lot.version)
+  }
+
+  claim if is_new and result is :answer(verdict) {
+    verdict is :rejected(lot, reason)
+      and lot == ticket.line().lot
+      and @lot.is_true_reason(ticket.order.shade, ticket.line(), reason)
   }
 
   claim if is_new and ticket.line().version < @lot.version { result is :answer(:rejected(_, _)) }
+
+  // The replica remembers just what it answers, and answers with what it remembers.
+  claim @verdicts.get(id) == if result is :answer(verdict) { some(verdict) } else { none }
+  claim every other: OrderId {
+    other == id or @verdicts.get(other) == (old @verdicts).get(other)
+  }
+
   claim if (old @verdicts).get(id) is some(verdict) { result == :answer(verdict) }
+
+  // Any other new order joins the queue, which nobody leaves.
+  claim if is_new and result is :wait { @waiting.get(id) == ticket }
+  claim every other: OrderId {
+    other == id or @waiting.get(other) == (old @waiting).get(other)
+  }
 
   if @verdicts.get(ticket.order.id) is some(verdict) { return :answer(verdict) }
   if @is_held_for(ticket.order.id) { return :wait }
@@ -89,7 +123,13 @@ pub fn Replica.offer(edit self, ticket: Ticket) -> Response {
   :pass(onward)
 }
 
+pub spec fn gathered(after: [OrderId], last_taker: OrderId?) -> [OrderId] {
+  if last_taker is some(taker) and not after.has(taker) { after + [taker] } else { after }
+}
+
 fn Replica.queue(edit self, take ticket: Ticket) -> Response {
+  proved require @held is not none
+
   id = ticket.order.id
   @waiting[id] = ticket
   :wait
@@ -103,14 +143,22 @@ pub fn Replica.settle(edit self, id: OrderId, verdict: Verdict) -> Release? {
   claim (result is not none) == (old self).is_held_for(id)
   claim if result is none { identical(self, old self) }
   claim every other, earlier in old @verdicts { @verdicts.get(other) == earlier }
+  claim every other: OrderId {
+    other == id or @verdicts.get(other) == (old @verdicts).get(other)
+  }
+
   claim if result is some(release) {
-    old @held == release.ticket and @held is none and @verdicts.get(id) == verdict
+    old @held == release.ticket
+      and @held is none
+      and @verdicts.get(id) == verdict
+      and release.waiting == (old @waiting).values()
   }
 
   // Only a commit takes boxes, and it takes just those that the order asked for.
   claim if result is some(release) and verdict is :committed(_) {
     @lot.boxes == old @lot.boxes - release.ticket.line().boxes
       and @lot.version == old @lot.version + 1
+      and @lot.shade == old @lot.shade
       and @last_taker == id
   } else {
     @lot == old @lot and @last_taker == old @last_taker

@@ -15,16 +15,21 @@ pub spec fn Lot.can_fill(self, shade: Str, line: Line) -> Bool {
   line.version == @version and shade == @shade and line.boxes <= @boxes
 }
 
+pub spec fn Lot.is_true_reason(self, shade: Str, line: Line, reason: Refusal) -> Bool {
+  match reason {
+    :outdated(read, current) => read == line.version and current == @version and read != current
+    :wrong_shade => shade != @shade
+    :short(has) => line.version == @version and has == @boxes and has < line.boxes
+  }
+}
+
 // Returns why this lot can't fill the line of an order for `shade`, or none if it can.
 pub fn Lot.refusal(self, shade: Str, line: Line) -> Refusal? {
   claim (result is none) == @can_fill(shade, line)
-  claim match result {
-    some(:outdated(read, current)) =>
-      read == line.version and current == @version and read != current
-    some(:wrong_shade) => shade != @shade
-    some(:short(has)) => has == @boxes and has < line.boxes
-    none => true
-  }
+  claim if result is some(reason) { @is_true_reason(shade, line, reason) }
+
+  // The shade is checked first.
+  claim if shade != @shade { result == :wrong_shade }
 
   if shade != @shade { return :wrong_shade }
   if line.version != @version { return :outdated(line.version, @version) }
