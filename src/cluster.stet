@@ -14,6 +14,18 @@ pub type Cluster {
   servers: Map<ServerId, Server>,  // Those that haven't failed.
   clerks: Map<OrderId, Clerk> = Map(),
 }
+  // A running server never leaves a chain, and nobody gets ahead of it there.
+  claim every method {
+    @chains().size == (old self).chains().size and every lot, chain in (old self).chains() {
+      every member in chain {
+        if (old @servers).has(member) { roster.keeps_place(chain, @chains()[lot], member) }
+      }
+    }
+  }
+  // Only a crash stops a server.
+  claim every method except [crash] {
+    every id, _ in old @servers { @servers.has(id) }
+  }
 
 // `chains` has the servers that hold each of the lots.
 pub fn Cluster.new(lots: [Lot], chains: [Chain]) -> Cluster {
@@ -85,9 +97,18 @@ fn Cluster.has_copy(self, id: ServerId, lot: LotId) -> Bool {
   @servers.get(id) is some(server) and server.replicas.has(lot)
 }
 
+pub spec fn Cluster.has_any_copy(self, lot: LotId) -> Bool {
+  any _, server in @servers { server.replicas.has(lot) }
+}
+
 // The server stops for good, and all that it knew is lost. What it has sent may still arrive.
 pub fn Cluster.crash(edit self, id: ServerId) {
   require @can_spare(id)
+
+  // No lot loses its last copy.
+  claim every lot: LotId {
+    if (old self).has_any_copy(lot) { @has_any_copy(lot) }
+  }
 
   _ = @servers.swap_remove(id)
 }

@@ -24,6 +24,10 @@ pub type Outbox { from: Address, pub readonly envelopes: List<Envelope> = [] }
 
 pub fn Outbox.new(from: Address) -> Outbox { Outbox { from } }
 
+pub spec fn Outbox.since(self, earlier: Outbox) -> [Envelope] {
+  @envelopes[min(earlier.envelopes.size, @envelopes.size)..]
+}
+
 pub fn Outbox.send(edit self, to: Address, take message: Message) {
   @envelopes.push(Envelope { from: @from, to, message })
 }

@@ -54,18 +54,22 @@ pub spec fn keeps_place(before: [ServerId], after: [ServerId], member: ServerId)
 // leave, and nobody joins ahead of a member. So an order that follows any roster skips no live
 // replica, except for a new tail, which gets its copy from a server that has heard of it.
 pub fn Roster.replacing(self, failed: ServerId) -> Roster {
-  claim result.epoch > @epoch and result.chains.size == @chains.size
-  claim every lot, chain in @chains { is_repaired(chain, result.chains[lot], failed) }
+  claim is_replacement(self, result, failed)
 
   Roster { chains: @chains.map(chain => replace_member(chain, failed)), epoch: @epoch + 1 }
+}
+
+pub spec fn is_replacement(before: Roster, after: Roster, failed: ServerId) -> Bool {
+  after.epoch > before.epoch
+    and after.chains.size == before.chains.size
+    and every lot, chain in before.chains { is_repaired(chain, after.chains[lot], failed) }
 }
 
 pub spec fn is_repaired(before: [ServerId], after: [ServerId], failed: ServerId) -> Bool {
   // Only the failed server leaves, and nobody joins ahead of a member.
   (every member in before { member == failed or keeps_place(before, after, member) })
     and not after.has(failed)
-    // The only one to join is the next in the failed one's seat, as the tail of the chains it was
-    // on.
+    // Only its replacement joins, as the tail of the chains that it was on.
     and if before.has(failed) {
       after.last() is some(tail)
         and tail.seat == failed.seat
