@@ -1,6 +1,6 @@
 // The rules that an order's clerk follows. It reads the order's lots, hands the order to the first
 // server of its chain, and waits for the answer. It decides nothing itself.
-import ./messages { Message, Outbox }
+import ./messages { Envelope, Message, Outbox }
 import ./orders { Line, LotId, Order, OrderId, Request, Ticket, Verdict, Version }
 import ./roster { Roster }
 
@@ -16,23 +16,104 @@ pub type Clerk {
   stage: Stage = :reading(Map()),
   is_confirmed: Bool = false,
 }
+  // What's placed is just what the customer asked for, and has confirmed.
+  claim @is_confirmed or @stage is :reading(_)
+  claim if @stage is :placed(ticket) {
+    ticket.order.id == @id
+      and ticket.order.is_for(@request)
+      and ticket.step == 0
+      and ticket.after.is_empty()
+  }
+  claim if @stage is :answered(outcome) {
+    outcome.order.id == @id and outcome.order.is_for(@request)
+  }
+  // An order never changes once it's placed, and nor does its answer.
+  claim every method {
+    @id == old @id
+      and @request == old @request
+      and (if (old self).order() is some(order) { @order() == order })
+      and (if old @stage is :answered(_) { @stage == old @stage })
+  }
+
+pub spec fn Clerk.order(self) -> Order? {
+  match @stage {
+    :reading(_) => none
+    :placed(ticket) => ticket.order.value
+    :answered(outcome) => outcome.order
+  }
+}
+
+// Whether the clerk has placed its order on these versions, or else is right to keep waiting.
+pub spec fn Clerk.goes_on_from(self, versions: SpecMap<LotId, Version>) -> Bool {
+  match @stage {
+    :reading(known) =>
+      SpecMap.of(known) == versions and (not @is_confirmed or known.size < @request.wants.size)
+    :placed(ticket) => every line in ticket.order.lines { versions.get(line.lot) == line.version }
+    :answered(_) => false
+  }
+}
+
+// A clerk reads just its own lots, and hands its order only to the start of the chain.
+pub spec fn Clerk.may_send(self, envelope: Envelope) -> Bool {
+  match (envelope.to, envelope.message) {
+    (:server(server), :read(lot)) =>
+      @request.wants.any(want => want.lot == lot) and @roster.ends_at(lot, server)
+    (:server(server), :prepare(ticket)) =>
+      @stage == :placed(ticket) and @roster.starts_at(ticket.line().lot, server)
+    (:keeper, :heard(epoch)) => epoch == @roster.epoch
+    else => false
+  }
+}
 
 // A new clerk sends its first reads at its first `retry`.
 pub fn Clerk.new(id: OrderId, take request: Request, roster: Frozen<Roster>) -> Clerk {
+  claim result.id == id and result.request == request and not result.is_confirmed
+
   Clerk { id, request, roster }
 }
 
 pub fn Clerk.outcome(self) -> read Outcome? {
+  claim if result is some(outcome) {
+    @stage == :answered(outcome)
+  } else {
+    @stage is not :answered(_)
+  }
+
   if @stage is :answered(outcome) { outcome } else { none }
 }
 
 // The customer says to go ahead. By now, what the clerk has read may be outdated.
 pub fn Clerk.confirm(edit self, edit outbox: Outbox) {
+  claim @outcome() == (old self).outcome()
+  claim if old @stage is :reading(versions) { @goes_on_from(SpecMap.of(versions)) }
+  claim @is_confirmed
+  claim every envelope in outbox.since(old outbox) { @may_send(envelope) }
+
   @is_confirmed = true
   @place_if_ready(edit outbox)
 }
 
 pub fn Clerk.receive(edit self, message: Message, edit outbox: Outbox) {
+  // The outcome is the first answer that comes back.
+  claim if old @stage is :placed(_) and message is :answer(verdict) {
+    @outcome()?.verdict == verdict
+  } else {
+    @outcome() == (old self).outcome()
+  }
+
+  // The order is based on the first version that the clerk is told of each lot.
+  claim if old @stage is :reading(versions) {
+    if message is :version(lot, version) and not versions.has(lot) {
+      @goes_on_from(SpecMap.of(versions).with_entry(lot, version))
+    } else {
+      @stage == old @stage
+    }
+  }
+
+  claim @is_confirmed == old @is_confirmed
+  claim if message is :announce(announced) { @roster.epoch >= announced.epoch }
+  claim every envelope in outbox.since(old outbox) { @may_send(envelope) }
+
   match message {
     :version(lot, version) => if edit @stage is :reading(versions) and not versions.has(lot) {
       versions[lot] = version
@@ -52,6 +133,19 @@ pub fn Clerk.receive(edit self, message: Message, edit outbox: Outbox) {
 // Sends whatever still lacks a reply. Reads go to the tails, which are the first to hear of a
 // commit.
 pub fn Clerk.retry(self, edit outbox: Outbox) {
+  claim (old outbox).envelopes.is_prefix_of(outbox.envelopes)
+  claim every envelope in outbox.since(old outbox) { @may_send(envelope) }
+  claim match @stage {
+    :reading(versions) => every want in @request.wants {
+      versions.has(want.lot)
+        or any envelope in outbox.since(old outbox) { envelope.message == :read(want.lot) }
+    }
+    :placed(ticket) => any envelope in outbox.since(old outbox) {
+      envelope.message == :prepare(ticket)
+    }
+    :answered(_) => outbox.since(old outbox).is_empty()
+  }
+
   match @stage {
     :reading(versions) => for want in @request.wants {
       if not versions.has(want.lot) {

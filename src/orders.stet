@@ -22,6 +22,12 @@ pub data Line { lot: LotId, boxes: Quantity, version: Version }
 pub data Order { id: OrderId, shade: Text, lines: List<Line> }
   where lines.size > 0, every i in 1..lines.size { lines[i - 1].lot < lines[i].lot }
 
+pub spec fn Order.is_for(self, request: Request) -> Bool {
+  @shade == request.shade and @lines.size == request.wants.size and every i, line in @lines {
+    request.wants.get(i) is some(want) and line.lot == want.lot and line.boxes == want.boxes
+  }
+}
+
 // Why a lot can't fill its line of an order.
 pub type Refusal = outdated(read: Version, current: Version) | wrong_shade | short(has: Int)
 
@@ -36,4 +42,8 @@ pub fn Ticket.new(take order: Order) -> Ticket {
   Ticket { order: Frozen.of(order), step: 0, after: [] }
 }
 
-pub fn Ticket.line(self) -> Line { @order.lines[@step] }
+pub fn Ticket.line(self) -> Line {
+  claim result == @order.lines[@step]
+
+  @order.lines[@step]
+}
