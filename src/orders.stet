@@ -43,7 +43,7 @@ pub fn Ticket.new(take order: Order) -> Ticket {
 }
 
 pub fn Ticket.line(self) -> Line {
-  claim result == @order.lines[@step]
+  claim @order.lines.get(@step) == result
 
   @order.lines[@step]
 }

@@ -2,7 +2,7 @@
 //
 // On an order's way out, the replica checks it and holds the lot for it. On the way back, it learns
 // the verdict and lets the lot go. Any message may be repeated, so it remembers every verdict.
-import ./orders { OrderId, Ticket, Verdict }
+import ./orders { LotId, OrderId, Ticket, Verdict }
 import ./stock { Lot }
 
 pub type Replica {
@@ -18,6 +18,8 @@ pub type Replica {
   claim if @held is some(ticket) { not @verdicts.has(ticket.order.id) }
   // No order is left waiting for a lot that's free.
   claim if @held is none { @waiting.is_empty() }
+  // Nothing but a verdict changes the lot.
+  claim every method except [settle] { @lot == old @lot }
 
 pub type Response =
   | pass(Ticket)  // The lot is now held for the order, which goes on with this ticket.
@@ -44,6 +46,19 @@ pub fn Replica.is_held_for(self, id: OrderId) -> Bool {
   claim result == (@held?.order.id == id)
 
   @held is some(ticket) and ticket.order.id == id
+}
+
+// Whether this could be a replica of that lot. Only its hold says which lot it's of.
+pub fn Replica.is_of(self, lot: LotId) -> Bool {
+  if @held is some(ticket) { ticket.line().lot == lot } else { true }
+}
+
+// Whether this replica has all that `earlier` knew: each verdict, and its hold or the verdict on
+// it.
+pub spec fn Replica.follows(self, earlier: Replica) -> Bool {
+  @lot.version >= earlier.lot.version
+    and (every order, verdict in earlier.verdicts { @verdicts.get(order) == verdict })
+    and if earlier.held is some(held) { @held == held or @verdicts.has(held.order.id) }
 }
 
 // Checks an order on its way out.

@@ -15,12 +15,21 @@ pub type Server {
   busy: Set<LotId> = Set(),     // The lots that are held for an order that has been sent on.
   missing: Set<LotId> = Set(),  // A replacement ignores these lots until it has copied them.
 }
+  claim every lot, replica in @replicas { replica.is_of(lot) and not @missing.has(lot) }
+  // A replica is never lost or set back.
+  claim every method {
+    @id == old @id and every lot, replica in old @replicas {
+      @replicas.get(lot) is some(later) and later.follows(replica)
+    }
+  }
 
 pub fn Server.new(
   id: ServerId,
   take replicas: Map<LotId, Replica>,
   roster: Frozen<Roster>,
 ) -> Server {
+  require replicas.all((_, replica) => replica.held is none)
+
   Server { id, replicas, roster }
 }
 
@@ -30,6 +39,24 @@ pub fn Server.joining(id: ServerId, roster: Frozen<Roster>) -> Server {
 }
 
 pub fn Server.receive(edit self, from: Address, message: Message, edit outbox: Outbox) {
+  // A verdict is applied only if it has come back for that lot, or if it's a commit and the order's
+  // chain ends here.
+  claim before Replica.settle(replica, order, verdict) {
+    if replica.held is some(held) and held.order.id == order {
+      message == :settle(held.line().lot, order, verdict)
+        or ((old self).ends_chain_of(held) and verdict == :committed(held.after))
+    }
+  }
+
+  // A new replica comes only from the copy of a lot that was missing.
+  claim every lot, later in @replicas {
+    (old @replicas).has(lot)
+      or (message is :state(copied, given)
+        and copied == lot
+        and (old @missing).has(lot)
+        and later.follows(given.value))
+  }
+
   match message {
     :read(lot) => if @replicas.get(lot) is some(replica) {
       outbox.send(from, :version(lot, replica.lot.version))
@@ -73,6 +100,8 @@ fn Server.give_copy(self, lot: LotId, asker: Address, edit outbox: Outbox) {
 }
 
 fn Server.take_copy(edit self, lot: LotId, replica: Replica, edit outbox: Outbox) {
+  require replica.is_of(lot)
+
   if not @missing.has(lot) { return }  // A late copy would undo what has happened since the first.
   _ = @missing.swap_remove(lot)
   @replicas[lot] = replica
@@ -133,4 +162,8 @@ fn Server.send_back(self, ticket: Ticket, verdict: Verdict, edit outbox: Outbox)
   } else {
     outbox.send(:clerk(order), :answer(verdict))
   }
+}
+
+pub spec fn Server.ends_chain_of(self, ticket: Ticket) -> Bool {
+  ticket.step == ticket.order.lines.size - 1 and @roster.ends_at(ticket.line().lot, @id)
 }
