@@ -133,7 +133,7 @@ pub fn Clerk.receive(edit self, message: Message, edit outbox: Outbox) {
 // Sends whatever still lacks a reply. Reads go to the tails, which are the first to hear of a
 // commit.
 pub fn Clerk.retry(self, edit outbox: Outbox) {
-  claim (old outbox).envelopes.is_prefix_of(outbox.envelopes)
+  claim outbox.follows(old outbox)
   claim every envelope in outbox.since(old outbox) { @may_send(envelope) }
   claim match @stage {
     :reading(versions) => every want in @request.wants {

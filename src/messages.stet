@@ -24,6 +24,10 @@ pub type Outbox { from: Address, pub readonly envelopes: List<Envelope> = [] }
 
 pub fn Outbox.new(from: Address) -> Outbox { Outbox { from } }
 
+pub spec fn Outbox.follows(self, earlier: Outbox) -> Bool {
+  earlier.envelopes.is_prefix_of(@envelopes)
+}
+
 pub spec fn Outbox.since(self, earlier: Outbox) -> [Envelope] {
   @envelopes[min(earlier.envelopes.size, @envelopes.size)..]
 }

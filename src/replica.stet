@@ -36,10 +36,17 @@ pub fn Replica.new(take lot: Lot) -> Replica {
 // The state that a new tail starts from. The waiting orders stay behind, or the new tail could let
 // one through that this replica hasn't.
 pub fn Replica.copy_for_successor(self) -> Replica {
-  claim result.lot == @lot and result.last_taker == @last_taker and result.held == @held
-  claim identical(result.verdicts, @verdicts) and result.waiting.is_empty()
+  claim result.is_copy_of(self)
 
   Replica { lot: @lot, last_taker: @last_taker, held: @held, verdicts: @verdicts }
+}
+
+pub spec fn Replica.is_copy_of(self, donor: Replica) -> Bool {
+  @lot == donor.lot
+    and @last_taker == donor.last_taker
+    and @held == donor.held
+    and identical(@verdicts, donor.verdicts)
+    and @waiting.is_empty()
 }
 
 pub fn Replica.is_held_for(self, id: OrderId) -> Bool {

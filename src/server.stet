@@ -3,7 +3,7 @@
 //
 // An order's chain is its first lot's servers from head to tail, then its second lot's, and so on.
 // The order commits when the last of them lets it through, since every lot is then held for it.
-import ./messages { Address, Message, Outbox }
+import ./messages { Address, Envelope, Message, Outbox }
 import ./orders { LotId, OrderId, Ticket, Verdict }
 import ./replica { Replica }
 import ./roster { Roster, ServerId }
@@ -48,6 +48,10 @@ pub fn Server.receive(edit self, from: Address, message: Message, edit outbox: O
     }
   }
 
+  claim outbox.follows(old outbox) and every envelope in outbox.since(old outbox) {
+    @may_send(envelope, (old self).tickets_for(message))
+  }
+
   // A new replica comes only from the copy of a lot that was missing.
   claim every lot, later in @replicas {
     (old @replicas).has(lot)
@@ -63,6 +67,12 @@ pub fn Server.receive(edit self, from: Address, message: Message, edit outbox: O
     }
     :prepare(ticket) => @prepare(ticket, edit outbox)
     :settle(lot, order, verdict) => for ticket in @settle(lot, order, verdict, edit outbox) {
+      invariant identical(@roster, old @roster)
+      invariant outbox.follows(old outbox) and every envelope in outbox.since(old outbox) {
+        @may_relay(envelope, (old self).tickets_for(message))
+      }
+
+      prove (old self).tickets_for(message).has(ticket)
       @prepare(ticket, edit outbox)
     }
     :announce(announced) => {
@@ -78,6 +88,8 @@ pub fn Server.receive(edit self, from: Address, message: Message, edit outbox: O
 // Sends each held order out again. That also recovers a lost verdict, which the next server
 // repeats.
 pub fn Server.retry(self, edit outbox: Outbox) {
+  claim every envelope in outbox.since(old outbox) { @may_send(envelope, []) }
+
   for lot in @busy {
     held = @replicas[lot].held else panic("a busy lot is held")
     (server, onward) = @next_hop(held) else panic("the end of a chain never keeps a hold")
@@ -109,6 +121,13 @@ fn Server.take_copy(edit self, lot: LotId, replica: Replica, edit outbox: Outbox
 }
 
 fn Server.prepare(edit self, ticket: Ticket, edit outbox: Outbox) {
+  claim identical(@roster, old @roster)
+  claim outbox.follows(old outbox)
+    and every envelope in outbox.since(old outbox) { @may_relay(envelope, [ticket]) }
+  claim every lot, replica in old @replicas {
+    replica.held is none or @replicas.get(lot)?.held == replica.held
+  }
+
   lot = ticket.line().lot
   edit replica = @replicas.get(lot) else return
   match replica.offer(ticket) {
@@ -146,6 +165,12 @@ fn Server.settle(
 
 // Returns the next server on the order's chain and the ticket for it, or none at the chain's end.
 fn Server.next_hop(self, ticket: Ticket) -> (ServerId, Ticket)? {
+  claim if result is some((server, onward)) {
+    @is_next_hop(ticket, server, onward)
+  } else {
+    @ends_chain_of(ticket)
+  }
+
   if @roster.successor(ticket.line().lot, @id) is some(server) { return (server, ticket) }
   step = ticket.step + 1
   line = try ticket.order.lines.get(step)
@@ -153,6 +178,9 @@ fn Server.next_hop(self, ticket: Ticket) -> (ServerId, Ticket)? {
 }
 
 fn Server.send_back(self, ticket: Ticket, verdict: Verdict, edit outbox: Outbox) {
+  claim outbox.follows(old outbox)
+  claim outbox.since(old outbox) is [envelope] and @is_hop_back(ticket, verdict, envelope)
+
   lot = ticket.line().lot
   order = ticket.order.id
   if @roster.predecessor(lot, @id) is some(server) {
@@ -166,4 +194,87 @@ fn Server.send_back(self, ticket: Ticket, verdict: Verdict, edit outbox: Outbox)
 
 pub spec fn Server.ends_chain_of(self, ticket: Ticket) -> Bool {
   ticket.step == ticket.order.lines.size - 1 and @roster.ends_at(ticket.line().lot, @id)
+}
+
+// The orders that a message can make this server decide or answer.
+pub spec fn Server.tickets_for(self, message: Message) -> [Ticket] {
+  match message {
+    :prepare(ticket) => [ticket]
+    :settle(lot, _, _) => if @replicas.get(lot) is some(replica) and replica.held is some(held) {
+      [held] + replica.waiting.values()
+    } else {
+      []
+    }
+    :state(_, given) => if given.held is some(held) { [held] } else { [] }
+    else => []
+  }
+}
+
+// What a server may say, as it is once it has said it.
+pub spec fn Server.may_send(self, envelope: Envelope, tickets: [Ticket]) -> Bool {
+  match envelope.message {
+    :prepare(_) | :settle(_, _, _) | :answer(_) => @may_relay(envelope, tickets)
+    // A copy is whole, and goes only to a server that this one knows to be its successor.
+    :state(lot, given) => envelope.to is :server(server)
+      and @roster.has_link(lot, @id, server)
+      and @replicas.get(lot) is some(replica)
+      and given.is_copy_of(replica)
+    :fetch(lot) =>
+      envelope.to is :server(server) and @missing.has(lot) and @roster.has_link(lot, server, @id)
+    :version(lot, version) => @replicas.get(lot)?.lot.version == version
+    :heard(epoch) => envelope.to is :keeper and epoch == @roster.epoch
+    :read(_) | :announce(_) => false
+  }
+}
+
+pub spec fn Server.may_relay(self, envelope: Envelope, tickets: [Ticket]) -> Bool {
+  match envelope.message {
+    // An order goes on only while it's held here, and only to the next server of its chain.
+    :prepare(onward) => envelope.to is :server(server) and any _, replica in @replicas {
+      replica.held is some(held) and @is_next_hop(held, server, onward)
+    }
+    // A verdict goes back only once it has been applied here, and only to the server before.
+    :settle(_, _, verdict) | :answer(verdict) => any ticket in tickets {
+      @verdict_on(ticket) == verdict and @is_hop_back(ticket, verdict, envelope)
+    }
+    else => false
+  }
+}
+
+pub spec fn Server.verdict_on(self, ticket: Ticket) -> Verdict? {
+  replica = try @replicas.get(ticket.line().lot)
+  replica.verdicts.get(ticket.order.id)
+}
+
+pub spec fn Server.is_next_hop(self, held: Ticket, server: ServerId, onward: Ticket) -> Bool {
+  lot = held.line().lot
+  onward.order == held.order
+    and onward.after == held.after
+    and if onward.step == held.step {
+      @roster.has_link(lot, @id, server)
+    } else {
+      onward.step == held.step + 1
+        and @roster.ends_at(lot, @id)
+        and @roster.starts_at(onward.line().lot, server)
+    }
+}
+
+pub spec fn Server.is_hop_back(self, ticket: Ticket, verdict: Verdict, envelope: Envelope) -> Bool {
+  lot = ticket.line().lot
+  match (envelope.to, envelope.message) {
+    (:server(server), :settle(target, order, sent)) => order == ticket.order.id
+      and sent == verdict
+      and if target == lot {
+        @roster.has_link(lot, server, @id)
+      } else {
+        ticket.order.lines.get(ticket.step - 1)?.lot == target
+          and @roster.starts_at(lot, @id)
+          and @roster.ends_at(target, server)
+      }
+    (:clerk(order), :answer(sent)) => order == ticket.order.id
+      and sent == verdict
+      and ticket.step == 0
+      and @roster.starts_at(lot, @id)
+    else => false
+  }
 }
