@@ -29,12 +29,15 @@ pub fn Server.new(
   roster: Frozen<Roster>,
 ) -> Server {
   require replicas.all((_, replica) => replica.held is none)
+  claim result.tracks_holds()
 
   Server { id, replicas, roster }
 }
 
 // A replacement starts with nothing, and asks for its lots at its first `retry`.
 pub fn Server.joining(id: ServerId, roster: Frozen<Roster>) -> Server {
+  claim result.replicas.is_empty() and result.tracks_holds()
+
   Server { id, replicas: Map(), roster, missing: Set.of(roster.lots_of(id)) }
 }
 
@@ -51,6 +54,25 @@ pub fn Server.receive(edit self, from: Address, message: Message, edit outbox: O
   claim outbox.follows(old outbox) and every envelope in outbox.since(old outbox) {
     @may_send(envelope, (old self).tickets_for(message))
   }
+
+  // An order that a free lot can fill is sent on, or committed. A verdict that comes back is
+  // applied.
+  claim if message is :prepare(ticket) and (old self).can_take(ticket) {
+    outbox.since(old outbox) is [envelope]
+      and if envelope.message is :prepare(onward) {
+        onward.order == ticket.order
+      } else {
+        @verdict_on(ticket) is some(:committed(_))
+      }
+  }
+
+  claim if message is :settle(lot, order, verdict)
+      and (old @replicas).get(lot) is some(replica)
+      and replica.is_held_for(order) {
+    @replicas.get(lot) is some(later) and later.verdicts.get(order) == verdict
+  }
+
+  claim if (old self).tracks_holds() { @tracks_holds() }
 
   // A new replica comes only from the copy of a lot that was missing.
   claim every lot, later in @replicas {
@@ -89,6 +111,11 @@ pub fn Server.receive(edit self, from: Address, message: Message, edit outbox: O
 // repeats.
 pub fn Server.retry(self, edit outbox: Outbox) {
   claim every envelope in outbox.since(old outbox) { @may_send(envelope, []) }
+  claim every lot in @busy {
+    @replicas.get(lot)?.held is some(held) and any envelope in outbox.since(old outbox) {
+      envelope.message is :prepare(onward) and onward.order == held.order
+    }
+  }
 
   for lot in @busy {
     held = @replicas[lot].held else panic("a busy lot is held")
@@ -122,6 +149,7 @@ fn Server.take_copy(edit self, lot: LotId, replica: Replica, edit outbox: Outbox
 
 fn Server.prepare(edit self, ticket: Ticket, edit outbox: Outbox) {
   claim identical(@roster, old @roster)
+  claim if (old self).tracks_holds() { @tracks_holds() }
   claim outbox.follows(old outbox)
     and every envelope in outbox.since(old outbox) { @may_relay(envelope, [ticket]) }
   claim every lot, replica in old @replicas {
@@ -194,6 +222,18 @@ fn Server.send_back(self, ticket: Ticket, verdict: Verdict, edit outbox: Outbox)
 
 pub spec fn Server.ends_chain_of(self, ticket: Ticket) -> Bool {
   ticket.step == ticket.order.lines.size - 1 and @roster.ends_at(ticket.line().lot, @id)
+}
+
+pub spec fn Server.can_take(self, ticket: Ticket) -> Bool {
+  @replicas.get(ticket.line().lot) is some(replica)
+    and replica.held is none
+    and not replica.verdicts.has(ticket.order.id)
+    and replica.lot.can_fill(ticket.order.shade, ticket.line())
+}
+
+// Whether `retry` will see every hold. That's not so partway through a step.
+pub spec fn Server.tracks_holds(self) -> Bool {
+  every lot: LotId { @busy.has(lot) == (@replicas.get(lot)?.held is not none) }
 }
 
 // The orders that a message can make this server decide or answer.
