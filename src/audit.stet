@@ -14,6 +14,9 @@ pub type Violation =
 // their replicas has in `copies`.
 pub fn one_at_a_time(opening: [Lot], outcomes: [Outcome], copies: [List<Lot>]) -> List<Order> {
   require copies.size == opening.size
+  require every id, outcome in outcomes { Int(outcome.order.id) == id }
+  claim if succeeds { lists_each_commit_once(outcomes, result) }
+
   claim if succeeds {
     every lot in 0..opening.size {
       every held in copies[lot] { held.boxes == opening[lot].boxes - boxes_taken(result, lot) }
@@ -29,6 +32,18 @@ pub fn one_at_a_time(opening: [Lot], outcomes: [Outcome], copies: [List<Lot>]) -
   sequence
 }
 
+pub spec fn lists_each_commit_once(outcomes: [Outcome], sequence: [Order]) -> Bool {
+  sequence.all_distinct(order => order.id)
+    and (every outcome in outcomes {
+      if outcome.verdict is :committed(_) { sequence.has(outcome.order) }
+    })
+    and every order in sequence {
+      outcomes.get(Int(order.id)) is some(outcome)
+        and outcome.order == order
+        and outcome.verdict is :committed(_)
+    }
+}
+
 pub spec fn boxes_taken(sequence: [Order], lot: Int) -> Int {
   sequence.sum(order => boxes_in(order.lines, lot))
 }
@@ -39,12 +54,18 @@ pub spec fn boxes_in(lines: [Line], lot: Int) -> Int {
 
 // This goes only by the constraints that the orders gathered, and not by the simulator's clock.
 fn follow_constraints(outcomes: [Outcome]) -> List<Order> {
+  proved require every id, outcome in outcomes { Int(outcome.order.id) == id }
+  claim if succeeds { lists_each_commit_once(outcomes, result) }
+
   earlier = outcomes.map(outcome => match outcome.verdict {
     :committed(after) => after.map(id => Int(id))
     :rejected(_, _) => []
   })
 
   sorted = graph.Graph.of_lists(earlier).reverse_toposort() catch _ { fail Violation.cycle }
+  prove every n in range_list(0, outcomes.size) { sorted.map(id => Int(id)).has(n) }
+  proof pigeonhole(range_list(0, outcomes.size), n => n, sorted.map(id => Int(id)))
+  prove sorted.all_distinct(id => id)
   sorted.filter(id => outcomes[id].verdict is :committed(_)).map(id => outcomes[id].order)
 }
 
