@@ -41,6 +41,11 @@ test "a missing constraint is caught, and so are two commits on one version" {
   expect sequence_of(outcomes, [lot_without([1, 1])]) fails :cannot_replay(_)
 }
 
+test "a replica that has the right count at the wrong version is caught" {
+  outcomes = [outcome(0, 4, 0, after([]))]
+  expect sequence_of(outcomes, [lot_without([2, 2])]) fails :stock_differs(_)
+}
+
 test "an overdrawn lot is caught" {
   expect sequence_of([outcome(0, 11, 0, after([]))], [lot_without([10])]) fails :cannot_replay(_)
 }
