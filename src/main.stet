@@ -6,7 +6,7 @@ import ./invent
 import ./network { Conditions, DropPercent, RepeatPercent }
 import ./plan { Plan }
 import ./report
-import ./simulator
+import ./simulator { Run }
 import ./timeline
 
 // Simulates tile orders that are validated along chains of servers.
@@ -26,6 +26,16 @@ data RunOptions {
 Options is cli.Cli { command as "COMMAND" }
 RunOptions is cli.Cli
 
+// A report is made only of a run that has passed the audit, with the sequence that the audit found.
+claim before report.describe(plan, ended, sequence) {
+  any audit.one_at_a_time(opening, outcomes, copies) returned audited {
+    opening == plan.lots.map(lot => lot.opening)
+      and outcomes == ended.outcomes
+      and copies == ended.copies
+      and audited == sequence
+  }
+}
+
 fn main() -> u8 {
   options = cli.read<Options>("tiles") catch e { return cli.report(e) }
   match options.command {
@@ -44,14 +54,10 @@ fn run(file: cli.FileOrDash, options: RunOptions) -> u8 {
     return refuse("line {mistake.line_number}: {mistake.message}")
   }
 
-  simulate_plan(parsed, options) catch violation {
-    return io.report(1, "tiles: a bug has broken the rules: {system.unquoted_line("{violation}")}")
-  }
-
-  0
+  conclude(parsed, simulate_plan(parsed, options))
 }
 
-fn simulate_plan(plan: Plan, options: RunOptions) {
+fn simulate_plan(plan: Plan, options: RunOptions) -> Run {
   conditions = Conditions { seed: options.seed, drop: options.drop, repeat: options.repeat }
   ended = simulator.run(plan, conditions, (time, event) => {
     if options.trace { Console.print(timeline.describe(plan, time, event)) }
@@ -59,8 +65,18 @@ fn simulate_plan(plan: Plan, options: RunOptions) {
 
   if options.trace { Console.print("") }
 
-  sequence = audit.one_at_a_time(plan.lots.map(lot => lot.opening), ended.outcomes, ended.copies)
+  ended
+}
+
+// Audits the run and prints its report. Returns the exit code.
+fn conclude(plan: Plan, ended: Run) -> u8 {
+  opening = plan.lots.map(lot => lot.opening)
+  sequence = audit.one_at_a_time(opening, ended.outcomes, ended.copies) catch violation {
+    return io.report(1, "tiles: a bug has broken the rules: {system.unquoted_line("{violation}")}")
+  }
+
   Console.print(report.describe(plan, ended, sequence))
+  0
 }
 
 fn refuse(message: Str) -> u8 { io.report(2, "tiles: {system.unquoted_line(message)}") }

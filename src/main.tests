@@ -1,5 +1,6 @@
 // These tests run the real main on a simulated machine.
 import server/scenarios { CommandResult, run_command }
+import ./orders { LotId, OrderId }
 
 const showroom: [u8] = embed "../examples/showroom.plan"
 
@@ -64,6 +65,43 @@ test "bad input exits with 2" with scenarios {
     scenarios.write_file("binary", [u8(0xff)])
     expect run_command("run binary") == refused("the plan isn't UTF-8")
     expect run_command("run showroom.plan --drop 100").exit_code == 2
+  })
+}
+
+// The nodes' rules never fail the audit, so this stands in for main, and spoils a run that's sound.
+fn main_with_bug(bug: Bug) -> u8 {
+  text = """
+    lot A ivory 9 on s1 s2
+    lot B ivory 9 on s2 s3
+    order x ivory A:1 B:2
+    order y ivory B:3 at 1000
+    """
+  parsed = plan.parse(text) catch _ { panic("the plan is valid") }
+  var ended = simulate_plan(parsed, RunOptions { drop: 0, trace: false })
+  match bug {
+    :half_taken => ended.copies[0] = List.filled(2, parsed.lots[0].opening)
+    :tail_behind => ended.copies[1][1] = parsed.lots[1].opening
+    :rejected_but_taken => ended.outcomes[1].verdict = :rejected(LotId(1), :wrong_shade)
+    :first_is_lost => ended.outcomes[0].verdict = :rejected(LotId(1), :wrong_shade)
+    :each_comes_first => ended.outcomes[0].verdict = :committed([OrderId(1)])
+  }
+
+  conclude(parsed, ended)
+}
+
+table Bug            | violation: Str {
+  half_taken         | "stock_differs(0)"
+  tail_behind        | "stock_differs(1)"
+  rejected_but_taken | "stock_differs(1)"
+  first_is_lost      | "cannot_replay(1)"
+  each_comes_first   | "cycle"
+}
+
+test "a run that breaks the rules exits with 1, and prints no report" with scenarios {
+  bug = each(Bug.all)
+  scenarios.run(() => main_with_bug(bug), autostart: false, () => {
+    stderr = "tiles: a bug has broken the rules: {bug.violation}\n"
+    expect run_command("") == CommandResult { exit_code: 1, stderr }
   })
 }
 
