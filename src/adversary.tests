@@ -5,7 +5,7 @@ import ./audit
 import ./clerk { Outcome }
 import ./cluster { Cluster }
 import ./messages { Address, Envelope }
-import ./orders { LotId, OrderId, Request, Verdict, Want }
+import ./orders { LotId, OrderId, Request, Ticket, Verdict, Want }
 import ./roster { Chain, ServerId }
 import ./stock { Lot }
 
@@ -25,6 +25,7 @@ type World {
   rng: random.Rng,
   opening: List<Lot>,
   first_chains: List<Chain>,
+  lineages: List<Chain>,  // All the servers that each lot has ever had, in the order they joined.
   cluster: Cluster,
   seats: List<ServerId>,
   down: Set<ServerId> = Set(),
@@ -39,7 +40,14 @@ fn World.new(take rng: random.Rng) -> World {
   seats = List.filled_by(seat_count, seat => ServerId.first(seat))
   opening = List.filled_by(rng.between(1, 3), _ => Lot.new("ivory", rng.between(0, 60)))
   chains: List<Chain> = opening.map(_ => rng.sample(seats, rng.between(1, 3)))
-  World { rng, opening, first_chains: chains, cluster: Cluster.new(opening, chains), seats }
+  World {
+    rng,
+    opening,
+    first_chains: chains,
+    lineages: chains,
+    cluster: Cluster.new(opening, chains),
+    seats,
+  }
 }
 
 fn World.random_request(edit self) -> Request {
@@ -57,12 +65,20 @@ fn World.nodes(self) -> List<Address> {
 fn World.send(edit self, envelopes: [Envelope]) {
   for envelope in envelopes {
     match envelope.message {
-      :prepare(ticket) => @expect_holder(envelope.to, ticket.order.id, ticket.line().lot)
+      :read(lot) => {
+        expect envelope.from is :clerk(order) and @lots_of(order).has(lot)
+        expect @rank(envelope.to, lot) is not none
+      }
+      :prepare(ticket) => @expect_step_out(envelope, ticket)
       :settle(lot, order, verdict) => {
-        @expect_holder(envelope.to, order, lot)
+        @expect_step_back(envelope, order, lot)
         @expect_one_fate(order, verdict)
       }
-      :answer(verdict) => if envelope.to is :clerk(order) { @expect_one_fate(order, verdict) }
+      :answer(verdict) => {
+        :clerk(order) = envelope.to else panic("an answer is for a clerk")
+        expect @rank(envelope.from, @lots_of(order)[0]) is not none
+        @expect_one_fate(order, verdict)
+      }
       else => {}
     }
   }
@@ -71,16 +87,65 @@ fn World.send(edit self, envelopes: [Envelope]) {
   @ever_sent.extend(envelopes)
 }
 
-// An order passes through just the servers that hold its lots.
-fn World.expect_holder(self, node: Address, order: OrderId, lot: LotId) {
-  expect @requests[Int(order)].wants.any(want => want.lot == lot)
-  expect node is :server(id) and @first_chains[Int(lot)].any(first => first.seat == id.seat)
+// The one fixed order is by lot, and then by rank. This works it out without any node's roster.
+fn World.lots_of(self, order: OrderId) -> List<LotId> {
+  @requests[Int(order)].wants.map(want => want.lot).sorted()
 }
 
-// Nobody ever says that an order committed, if anyone has said that it was rejected.
+fn World.rank(self, node: Address, lot: LotId) -> Int? {
+  :server(id) = node else return none
+  @lineages[Int(lot)].find(id)
+}
+
+// An order goes only forward, to a server that holds its lot, and skips no replica on its way.
+fn World.expect_step_out(self, envelope: Envelope, ticket: Ticket) {
+  order = ticket.order.id
+  lots = @lots_of(order)
+  lot = lots[ticket.step]
+  expect ticket.line().lot == lot
+
+  rank = @rank(envelope.to, lot) else panic("an order went to a server that doesn't hold its lot")
+  is_from_ahead = @rank(envelope.from, lot) is some(sender) and sender < rank
+  expect is_from_ahead
+    or if lots.get(ticket.step - 1) is some(earlier) {
+      @rank(envelope.from, earlier) is not none
+    } else {
+      envelope.from == :clerk(order)
+    }
+
+  for earlier in lots[..ticket.step] { @expect_visited(order, earlier, @lineages[Int(earlier)]) }
+  @expect_visited(order, lot, @lineages[Int(lot)][..rank])
+}
+
+fn World.expect_visited(self, order: OrderId, lot: LotId, servers: [ServerId]) {
+  for id in servers {
+    replica = @cluster.replica(id, lot) else continue
+    expect replica.is_held_for(order) or replica.verdicts.has(order)
+  }
+}
+
+// A verdict goes only backward, to a server that holds one of the order's lots.
+fn World.expect_step_back(self, envelope: Envelope, order: OrderId, lot: LotId) {
+  lots = @lots_of(order)
+  step = lots.find(lot) else panic("a verdict went to a lot that isn't the order's")
+  rank = @rank(envelope.to, lot) else panic("a verdict went to a server that doesn't hold its lot")
+  expect (@rank(envelope.from, lot) is some(sender) and sender > rank)
+    or (lots.get(step + 1) is some(later) and @rank(envelope.from, later) is not none)
+}
+
+// Nobody ever says that an order committed, if anyone has said that it was rejected, or if any
+// replica of its lots could still give those boxes to another.
 fn World.expect_one_fate(edit self, order: OrderId, verdict: Verdict) {
   is_commit = verdict is :committed(_)
   expect @did_commit.get_or_insert(order, is_commit) == is_commit
+  if not is_commit { return }
+
+  for lot in @lots_of(order) {
+    for id in @lineages[Int(lot)] {
+      replica = @cluster.replica(id, lot) else continue
+      expect replica.is_held_for(order) or replica.verdicts.get(order) == verdict
+    }
+  }
 }
 
 fn World.make(edit self, move: Move) {
@@ -124,6 +189,10 @@ fn World.confirm(edit self) {
 fn World.replace(edit self, id: ServerId) {
   _ = @down.swap_remove(id)
   @seats[id.seat] = id.replacement()
+  for edit lineage in @lineages {
+    if lineage.has(id) { lineage.push(id.replacement()) }
+  }
+
   @send(@cluster.replace(id))
 }
 
@@ -180,6 +249,9 @@ fn World.expect_rules_held(self) {
   expect sequence.sorted() == committed.map(outcome => outcome.order.id)
 
   expect_exact_constraints(outcomes, sequence)
+  for lot, lineage in @lineages {
+    expect @cluster.chains()[lot] == lineage.filter(id => @seats.has(id))
+  }
 
   histories = @histories(outcomes, sequence)
   for lot, history in histories {

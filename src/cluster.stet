@@ -89,12 +89,13 @@ pub fn Cluster.is_running(self, id: ServerId) -> Bool { @servers.has(id) }
 pub fn Cluster.can_spare(self, id: ServerId) -> Bool {
   server = @servers.get(id) else return false
   server.replicas.all((lot, _) => {
-    @keeper.roster.chain(lot).any(other => other != id and @has_copy(other, lot))
+    @keeper.roster.chain(lot).any(other => other != id and @replica(other, lot) is not none)
   })
 }
 
-fn Cluster.has_copy(self, id: ServerId, lot: LotId) -> Bool {
-  @servers.get(id) is some(server) and server.replicas.has(lot)
+// Returns none if the server isn't running, or has no finished copy of the lot.
+pub fn Cluster.replica(self, id: ServerId, lot: LotId) -> read Replica? {
+  (try @servers.get(id)).replicas.get(lot)
 }
 
 pub spec fn Cluster.has_any_copy(self, lot: LotId) -> Bool {
