@@ -5,7 +5,7 @@ import ./audit
 import ./clerk { Outcome }
 import ./cluster { Cluster }
 import ./messages { Address, Envelope }
-import ./orders { LotId, OrderId, Request, Ticket, Verdict, Want }
+import ./orders { LotId, OrderId, Refusal, Request, Ticket, Verdict, Want }
 import ./roster { Chain, ServerId }
 import ./stock { Lot }
 
@@ -36,9 +36,14 @@ type World {
   did_commit: Map<OrderId, Bool> = Map(),  // What any message has said of each order.
 }
 
+fn random_shade(edit rng: random.Rng) -> Str {
+  if rng.below(20) == 0 { "slate" } else { "ivory" }
+}
+
 fn World.new(take rng: random.Rng) -> World {
   seats = List.filled_by(seat_count, seat => ServerId.first(seat))
-  opening = List.filled_by(rng.between(1, 3), _ => Lot.new("ivory", rng.between(0, 60)))
+  opening =
+    List.filled_by(rng.between(1, 3), _ => Lot.new(random_shade(edit rng), rng.between(0, 60)))
   chains: List<Chain> = opening.map(_ => rng.sample(seats, rng.between(1, 3)))
   World {
     rng,
@@ -53,7 +58,7 @@ fn World.new(take rng: random.Rng) -> World {
 fn World.random_request(edit self) -> Request {
   lots = @rng.sample(List.filled_by(@opening.size, lot => lot), @rng.between(1, @opening.size))
   wants = lots.sorted().map(lot => Want { lot: LotId(lot), boxes: @rng.between(1, 8) })
-  Request { shade: if @rng.below(20) == 0 { "slate" } else { "ivory" }, wants }
+  Request { shade: random_shade(edit @rng), wants }
 }
 
 fn World.nodes(self) -> List<Address> {
@@ -214,8 +219,8 @@ fn World.histories(self, outcomes: [Outcome], sequence: [OrderId]) -> List<List<
   var histories = @opening.map(lot => List.filled(1, lot.boxes))
   for id in sequence {
     request = @requests[Int(id)]
-    expect request.shade == "ivory"
     for index, want in request.wants {
+      expect request.shade == @opening[Int(want.lot)].shade
       edit history = histories[Int(want.lot)]
       version = history.size - 1
       expect outcomes[Int(id)].order.lines[index].version == version
@@ -267,13 +272,13 @@ fn World.expect_rules_held(self) {
     expect match reason {
       :outdated(read, current) => line.version == read < current < history.size
       :short(has) => history[line.version] == has < line.boxes
-      :wrong_shade => outcome.order.shade != "ivory"
+      :wrong_shade => @requests[Int(outcome.order.id)].shade != @opening[Int(lot)].shade
     }
   }
 }
 
 // Each world has its own mix of moves, so that some are stormy and others nearly calm.
-fn try_world(take rng: random.Rng) {
+fn try_world(take rng: random.Rng) -> World {
   weights = Move.all.map(move => move.most_weight * rng.float().powi(move.rarity))
   var world = World.new(rng)
   for _ in 0..step_count {
@@ -283,13 +288,52 @@ fn try_world(take rng: random.Rng) {
 
   world.calm_down()
   world.expect_rules_held()
+  world
 }
 
-test "the rules hold in 10,000 fixed worlds" {
+// What the worlds have to reach, or the rules could hold in them for lack of anything to break.
+type Sighting =
+  | commit_after_two_orders
+  | outdated_past_first_lot
+  | short_past_first_lot
+  | wrong_shade_past_first_lot
+  | copy_with_a_hold
+  | lot_outlives_first_servers
+
+fn World.has_seen(self, sighting: Sighting) -> Bool {
+  match sighting {
+    :commit_after_two_orders =>
+      @ever_sent.any(sent => sent.message is :answer(:committed([_, _, ..])))
+    :outdated_past_first_lot => @late_refusals().any(reason => reason is :outdated(_, _))
+    :short_past_first_lot => @late_refusals().any(reason => reason is :short(_))
+    :wrong_shade_past_first_lot => @late_refusals().has(:wrong_shade)
+    :copy_with_a_hold =>
+      @ever_sent.any(sent => sent.message is :state(_, given) and given.held is not none)
+    :lot_outlives_first_servers => @first_chains.any(chain => not chain.any(id => @seats.has(id)))
+  }
+}
+
+// The reasons of the rejections that had to release an earlier lot.
+fn World.late_refusals(self) -> List<Refusal> {
+  @ever_sent.filter_map(sent => {
+    :settle(released, _, :rejected(lot, reason)) = sent.message else return none
+    if released != lot { reason } else { none }
+  })
+}
+
+test "the rules hold in 10,000 fixed worlds, which reach the hard cases" {
   set_time_limit(300s)
-  for seed in 0..10_000 { try_world(random.new(seed)) }
+  var counts = Map<Sighting, Int>()
+  for seed in 0..10_000 {
+    world = try_world(random.new(seed))
+    for sighting in Sighting.all {
+      if world.has_seen(sighting) { counts.increment(sighting) }
+    }
+  }
+
+  expect Sighting.all.filter(sighting => (counts.get(sighting) else 0) < 100) == []
 }
 
 test "the rules hold in any world" (seed: Int) {
-  for index in 0..5 { try_world(random.stream(seed, index)) }
+  for index in 0..5 { _ = try_world(random.stream(seed, index)) }
 }
