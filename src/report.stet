@@ -53,6 +53,9 @@ fn explain(plan: Plan, id: LotId, reason: Refusal) -> Text {
 }
 
 fn sequence_rows(plan: Plan, run: Run, sequence: [Order]) -> List<List<Text>> {
+  claim result.size == sequence.size
+  claim every turn, order in sequence { result[turn].get(1) == plan.order_name(order.id) }
+
   List.filled_by(sequence.size, index => {
     order = sequence[index]
     lines = order.lines.map(line => "{plan.lot_name(line.lot)}:{line.boxes}").join(" ")

@@ -19,11 +19,21 @@ check() {
       due[$2] = 0
       replayed++
       count = split(order[$2], words, " ")
+      after = ""
       for (i = 4; i <= count; i++) {
-        if (split(words[i], want, ":") == 2 && (boxes[want[1]] -= want[2]) < 0) broken("overdrawn")
+        if (split(words[i], want, ":") != 2) continue
+        lot = want[1]
+        if ((boxes[lot] -= want[2]) < 0) broken("overdrawn")
+        if (version[lot]++ && !index(after " ", " " taker[lot] " ")) after = after " " taker[lot]
+        taker[lot] = $2
       }
+      printed = index($0, " after ") ? substr($0, index($0, " after ") + 6) : ""
+      if (printed != after) broken("out of place, since it follows" after)
     }
-    section == "Final" { stocked++; if (boxes[$1] != $3) broken("the replay leaves " boxes[$1]) }
+    section == "Final" {
+      stocked++
+      if (boxes[$1] != $3 || version[$1] + 0 != $6) broken("the replay leaves " boxes[$1])
+    }
     END {
       if (failed) exit 1
       if (answers != orders || stocked != lots || replayed != commits || !commits) broken("incomplete")
