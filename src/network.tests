@@ -11,3 +11,9 @@ test "a perfect network delivers each message once" (seed: Int) {
   var network = Network.new(Conditions { seed, drop: 0, repeat: 0 })
   for _ in 0..100 { expect network.carry() is [delay] and 1 <= delay <= 20 }
 }
+
+test "a repeat can take up to a second, far longer than the message did" {
+  var network = Network.new(Conditions { seed: 1, drop: 0, repeat: 100 })
+  delays = List.filled_by(10_000, _ => network.carry()[1])
+  expect delays.min() == 1 and delays.max() == 1000
+}

@@ -1,5 +1,6 @@
+import random
 import ./network { DropPercent }
-import ./orders { Verdict }
+import ./orders { Refusal, Verdict }
 
 const lots = """
   lot A ivory 10 on s1 s2
@@ -62,4 +63,68 @@ test "servers that are all told to fail at once take turns, and no lot is lost" 
   expect ended.boxes() == [[9, 9], [8, 8], [7, 7]]
   expect ended.failures.size == 4 and ended.failures.count(failure => failure.at == 30) == 1
   expect ended.chains.all(chain => chain.all(server => server.generation > 1))
+}
+
+const gap_ms = 1_000_000  // Long enough for an order to finish, whatever is lost.
+
+// Returns a plan's orders and failures, and the verdicts that plain counting gives them. The orders
+// are confirmed one at a time, but some read their lots at the very start.
+fn plan_with_verdicts(edit rng: random.Rng) -> (Text, List<Verdict>) {
+  var text = "", verdicts = List<Verdict>()
+  var boxes = [10, 10, 10], takers = List.filled(3, List<OrderId>())
+  for id in 0..20 {
+    wants = rng.sample([0, 1, 2], rng.between(1, 3)).map(lot => (lot, rng.between(1, 2)))
+    shade = if rng.below(10) == 0 { "slate" } else { "ivory" }
+    confirmed = (id + 1) * gap_ms
+    reads_early = rng.below(5) == 0
+    words = wants.map(((lot, count)) => "{["A", "B", "C"][lot]}:{count}").join(" ")
+    text.add(
+      "order o{id} {shade} {words} at {if reads_early { 0 } else { confirmed }} confirmed {confirmed}\n"
+    )
+    text.add("fail s{rng.between(1, 3)} at {confirmed + rng.below(300)}\n")
+
+    var rejection: Verdict? = none, after = List<OrderId>()
+    for (lot, count) in wants.sorted() {
+      reason: Refusal? = if shade != "ivory" {
+        :wrong_shade
+      } else if reads_early and not takers[lot].is_empty() {
+        :outdated(0, takers[lot].size)
+      } else if count > boxes[lot] {
+        :short(boxes[lot])
+      } else {
+        none
+      }
+
+      if rejection is none and reason is some(first) { rejection = :rejected(LotId(lot), first) }
+      if takers[lot].last() is some(taker) { after.push_unique(taker) }
+    }
+
+    verdicts.push(rejection else :committed(after))
+    if rejection is not none { continue }
+    for (lot, count) in wants {
+      boxes[lot] -= count
+      takers[lot].push(OrderId(id))
+    }
+  }
+
+  (text, verdicts)
+}
+
+test "orders that go one at a time get the verdicts of plain counting, as servers fail" (
+  seed: Int,
+) {
+  var rng = random.new(seed)
+  (orders, verdicts) = plan_with_verdicts(edit rng)
+  expect run_text(orders, seed).verdicts() == verdicts
+}
+
+test "each message that the network carries arrives, and so does each repeat" (seed: Int) {
+  var arrived = 0, dropped = 0
+  parsed = plan.parse(lots + "order x ivory A:1 B:2 C:3\nfail s2 at 100")
+  traffic = run(parsed, Conditions { seed, drop: 30, repeat: 50 }, (_, event) => {
+    if event is :delivered(_) | :undeliverable(_) { arrived += 1 }
+    if event is :dropped(_) { dropped += 1 }
+  }).traffic
+
+  expect dropped == traffic.dropped and arrived == traffic.sent - dropped + traffic.repeated
 }
