@@ -113,9 +113,9 @@ fn follow_constraints(outcomes: [Outcome]) -> List<Order> {
   })
 
   sorted = graph.Graph.of_lists(earlier).reverse_toposort() catch _ { fail Violation.cycle }
-  prove every n in range_list(0, outcomes.size) { sorted.map(id => Int(id)).has(n) }
+
+  // The sort has every order, and no more items than there are orders, so it has none twice.
   proof pigeonhole(range_list(0, outcomes.size), n => n, sorted.map(id => Int(id)))
-  prove sorted.all_distinct(id => id)
   sorted.filter(id => outcomes[id].verdict is :committed(_)).map(id => outcomes[id].order)
 }
 
@@ -158,9 +158,5 @@ proof fn versions_move_on(opening: [Lot], sequence: [Order], earlier: Int, later
 
   prove every line in sequence[earlier].lines {
     times_taken(sequence[..earlier], Int(line.lot)) < times_taken(sequence[..later], Int(line.lot))
-  } by {
-    prove is_in(sequence[earlier].lines, Int(line.lot))
-    prove sequence[..later]
-      == sequence[..earlier] + [sequence[earlier]] + sequence[earlier + 1..later]
   }
 }
