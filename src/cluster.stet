@@ -106,7 +106,11 @@ pub spec fn Cluster.has_any_copy(self, lot: LotId) -> Bool {
 pub fn Cluster.crash(edit self, id: ServerId) {
   require @can_spare(id)
 
-  // No lot loses its last copy.
+  // Just this server stops, and no lot loses its last copy.
+  claim every other: ServerId {
+    @servers.has(other) == ((old @servers).has(other) and other != id)
+  }
+
   claim every lot: LotId {
     if (old self).has_any_copy(lot) { @has_any_copy(lot) }
   }

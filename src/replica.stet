@@ -63,7 +63,7 @@ pub fn Replica.is_of(self, lot: LotId) -> Bool {
 // Whether this replica has all that `earlier` knew: each verdict, and its hold or the verdict on
 // it.
 pub spec fn Replica.follows(self, earlier: Replica) -> Bool {
-  @lot.version >= earlier.lot.version
+  (@lot == earlier.lot or @lot.version > earlier.lot.version)
     and (every order, verdict in earlier.verdicts { @verdicts.get(order) == verdict })
     and if earlier.held is some(held) { @held == held or @verdicts.has(held.order.id) }
 }

@@ -74,6 +74,13 @@ pub fn Server.receive(edit self, from: Address, message: Message, edit outbox: O
 
   claim if (old self).tracks_holds() { @tracks_holds() }
 
+  // It never goes back to an older roster, on which it might again be the tail.
+  claim if message is :announce(announced) and announced.epoch > (old @roster).epoch {
+    identical(@roster, announced)
+  } else {
+    identical(@roster, old @roster)
+  }
+
   // A new replica comes only from the copy of a lot that was missing.
   claim every lot, later in @replicas {
     (old @replicas).has(lot)
