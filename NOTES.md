@@ -18,6 +18,8 @@
 5. Every order gets an answer, whatever is dropped or replaced, and no order is rejected without
    a true reason.
 6. An order passes through just the servers that hold its lots, in one fixed order.
+7. An order commits only at the end of its chain. Only a failed server leaves a chain, and nobody
+   joins ahead of a member. Rule 1 rests on these.
 
 ## Other rules
 - A server is replaced only once it has really stopped, and never comes back. The nodes' rules rely

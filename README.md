@@ -66,23 +66,62 @@ Each line is one of these, and `#` starts a comment. Times are simulated millise
 The nodes have no clock and do no input or output. src/simulator.stet drives them.
 
 ## How sure it is
-**Proved, of each replica, for any messages in any order:**
+Each node's rules are proved one step at a time, for any messages in any order. That the nodes
+*together* take an order from all of its lots or none isn't proved. It's checked on every run, and
+tested.
+
+### Proved
+**A replica**
 - Its count never falls below zero.
-- It lets an order through only if the lot is free, and has the order's shade, the version that it
-  read and enough boxes. It rejects an order that it hasn't yet held or answered, if that read an
-  older version than its own.
+- It lets an order through exactly when it hasn't answered it, the lot is free, and the lot has the
+  order's shade, the version that it read and enough boxes. The only constraint that it adds is the
+  last order that took from the lot.
+- It rejects a new order exactly when the lot can't fill it, unless the order read a newer version
+  than its own, and then that waits. The reason is true of its own copy of the lot.
+- It remembers each verdict, gives the same one again, and never changes it.
 - Only the commit of the order that it holds takes boxes, and exactly those that were asked for. It
-  never holds that order again, and never changes a verdict.
+  never holds that order again. It hands back all the orders that were waiting.
 
-**Checked on every run,** before the report is printed: the constraints have no cycle, each order in
-the sequence finds its lots as it read them, and the replay leaves what every replica has. It's
-proved that, if this check passes, each replica's count is the opening count less what the
-sequence takes.
+**A server,** going by the newest roster that it has heard of
+- It makes a commit only if it's the tail of the order's last lot, and holds that lot for the order.
+  Any other verdict on a held order is one that was sent to it, and it applies that.
+- It sends an order on only while it holds it, and only to the next server of the chain. It sends a
+  verdict back only once it has recorded it, and only one hop.
+- It sends on or commits any new order that a free lot can fill, and each retry repeats every hold.
+- It gives a copy only to its successor, with the hold and all the verdicts. It takes a copy only of
+  a lot that it lacks, so a late one undoes nothing.
 
-**Only tested:** that the nodes together always pass that check, so that an order takes from all of
-its lots or none. Also that every order is answered, that each reason for a rejection is true, that
-an order visits only its lots' servers, and reading plans and printing reports. src/adversary.tests
-tries over 10,000 small clusters, in which any message may be lost, or arrive at any time and any
-number of times. test/run.sh replays the reports of large runs.
+**A clerk** places one order, once it's confirmed, with the shade, lots and boxes that were asked for
+and the first versions that it's told of. It hands that only to the start of the chain, repeats it
+at each retry, and keeps the first answer.
+
+**The roster.** A running server never leaves a chain, and nobody gets ahead of it. Only a failed
+server's replacement joins, at the tail. No crash takes a lot's last copy. The keeper tells each node
+on its list until that node has the latest roster.
+
+These proofs don't follow a message from one node to another. Nor do they cover a step that panics,
+as a replica does if it's free and is offered an order from a version that it hasn't reached.
+
+### Checked on every run
+The audit looks for a one-at-a-time order, and the program exits with 1 if it finds none. It's
+proved that no report is made unless the audit has passed, and that then:
+- The sequence has each committed order exactly once, and no rejected one. The report's rows name
+  them in that order.
+- Each order, at its turn, finds each of its lots with its shade, the version that it read and
+  enough boxes. So no two are filled from the same version.
+- Each replica that the audit was given has the count and version that the sequence leaves.
+
+### Only tested
+- That the audit always passes, and that no node panics.
+- That every order is answered, and that a rejection's reason is true of the lot's real history.
+- That all the nodes' rosters add up to one fixed order of servers, in which no replica is skipped.
+- That an order's constraints name just the last order before it on each lot.
+- Reading plans, setting up the nodes, carrying their messages, collecting the outcomes and replicas
+  for the audit, and the rest of the report's text.
+
+src/adversary.tests tries over 10,000 small clusters, in which any message may be lost, or arrive at
+any time and any number of times. It checks the route of each order and verdict as it's sent.
+src/simulator.tests compares verdicts with plain counting. src/main.tests and, for large runs,
+test/run.sh replay reports from their text.
 
 A million orders on 10,000 lots take about 25 seconds and 1.5 GB.
