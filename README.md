@@ -91,13 +91,15 @@ tested.
 - It gives a copy only to its successor, with the hold and all the verdicts. It takes a copy only of
   a lot that it lacks, so a late one undoes nothing.
 
-**A clerk** places one order, once it's confirmed, with the shade, lots and boxes that were asked for
-and the first versions that it's told of. It hands that only to the start of the chain, repeats it
-at each retry, and keeps the first answer.
+**A clerk** places one order, once it's confirmed, with the shade, lots and boxes that were asked
+for and the first versions that it's told of. It hands that only to the start of the chain, repeats
+it at each retry, and keeps the first answer.
 
 **The roster.** A running server never leaves a chain, and nobody gets ahead of it. Only a failed
-server's replacement joins, at the tail. No crash takes a lot's last copy. The keeper tells each node
-on its list until that node has the latest roster.
+server's replacement joins, at the tail. No crash takes a lot's last copy. The keeper tells each
+node on its list until that node has the latest roster. These rest on two things that are checked at
+each call: that a server has stopped before it's replaced, and that it can be spared before it
+crashes.
 
 These proofs don't follow a message from one node to another. Nor do they cover a step that panics,
 as a replica does if it's free and is offered an order from a version that it hasn't reached.
