@@ -135,3 +135,30 @@ test "verdicts and constraints outlive all of a lot's first servers" {
   expect cluster.place(1) == :committed([OrderId(0)])
   expect cluster.boxes()[0] == [5, 5]
 }
+
+test "an order that starts after another's answer isn't outdated by it, even at a new tail" {
+  var cluster = three_lots()
+  cluster.read(0, ivory([(0, 4), (1, 5)]))
+  var late = cluster.confirm(OrderId(0))
+  while late is not [Envelope { message: :settle(LotId(0), _, _), .. }] {
+    late = late.flat_map(envelope => cluster.deliver(envelope))
+  }
+
+  // While the commit is on its way to the first lot's tail, a new tail copies the hold.
+  cluster.crash(ServerId.first(0))
+  var copying = cluster.replace(ServerId.first(0))
+  for _ in 0..2 {
+    copying = copying.flat_map(envelope => cluster.deliver(envelope))
+  }
+
+  expect cluster.replica(ServerId.first(0).replacement(), LotId(0))?.held is not none
+
+  _ = cluster.drain(late)
+  if cluster.verdict(0) is none { cluster.recover() }
+  expect cluster.verdict(0) == :committed([])
+
+  cluster.read(1, ivory([(0, 1)]))
+  _ = cluster.place(1)
+  cluster.recover()
+  expect cluster.verdict(1) == :committed([OrderId(0)])
+}
