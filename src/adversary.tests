@@ -19,6 +19,7 @@ table Move        | most_weight: F64 | rarity: Int {
   retry           | 6.0              | 1
   next_order      | 1.0              | 1
   fail_or_replace | 4.0              | 1
+  ambush          | 1.0              | 3
 }
 
 type World {
@@ -34,6 +35,8 @@ type World {
   in_flight: List<Envelope> = [],
   ever_sent: List<Envelope> = [],
   did_commit: Map<OrderId, Bool> = Map(),  // What any message has said of each order.
+  was_hold_overtaken: Bool = false,
+  commits_known: List<List<OrderId>> = [],  // Those that had been answered when each order opened.
 }
 
 fn random_shade(edit rng: random.Rng) -> Str {
@@ -83,6 +86,7 @@ fn World.send(edit self, envelopes: [Envelope]) {
         :clerk(order) = envelope.to else panic("an answer is for a clerk")
         expect @rank(envelope.from, @lots_of(order)[0]) is not none
         @expect_one_fate(order, verdict)
+        if verdict is :committed(_) { @expect_applied_everywhere(order) }
       }
       else => {}
     }
@@ -153,15 +157,23 @@ fn World.expect_one_fate(edit self, order: OrderId, verdict: Verdict) {
   }
 }
 
+// A commit skips no replica on its way back, so all of them have it before the customer is told.
+fn World.expect_applied_everywhere(self, order: OrderId) {
+  for lot in @lots_of(order) {
+    for id in @lineages[Int(lot)] {
+      replica = @cluster.replica(id, lot) else continue
+      expect replica.verdicts.get(order) is some(:committed(_))
+    }
+  }
+}
+
 fn World.make(edit self, move: Move) {
   match move {
     :deliver | :lose => if not @in_flight.is_empty() {
       envelope = @in_flight.swap_remove(@rng.below(@in_flight.size))
-      if move == :deliver { @send(@cluster.deliver(envelope)) }
+      if move == :deliver { @deliver(envelope) }
     }
-    :deliver_old => if @rng.choice(@ever_sent) is some(envelope) {
-      @send(@cluster.deliver(envelope))
-    }
+    :deliver_old => if @rng.choice(@ever_sent) is some(envelope) { @deliver(envelope) }
     :retry => if @rng.choice(@nodes()) is some(node) { @send(@cluster.retry(node)) }
     :next_order => if @confirmed < @requests.size and @rng.below(3) > 0 {
       @confirm()
@@ -177,11 +189,58 @@ fn World.make(edit self, move: Move) {
         @down.add(id)
       }
     }
+    :ambush => @ambush()
   }
+}
+
+fn World.deliver(edit self, envelope: Envelope) {
+  if @overtakes_a_hold(envelope) { @was_hold_overtaken = true }
+  @send(@cluster.deliver(envelope))
+}
+
+// Whether a commit has reached a replica while one behind it still waits for the verdict.
+fn World.overtakes_a_hold(self, envelope: Envelope) -> Bool {
+  :settle(lot, order, :committed(_)) = envelope.message else return false
+  holders = @lineages[Int(lot)].filter(id => @cluster.replica(id, lot)?.is_held_for(order) == true)
+  holders.size > 1 and holders[..holders.size - 1].any(id => envelope.to == :server(id))
+}
+
+// Lets the orders run to their ends, but replaces servers under commits that are in flight. Single
+// steps hardly ever finish a replacement within one hop.
+fn World.ambush(edit self) {
+  for node in @nodes() { @send(@cluster.retry(node)) }
+  while @in_flight.pop() is some(envelope) {
+    if envelope.message is :settle(lot, _, :committed(_)) and @rng.below(2) == 0 {
+      @swap_server_of(lot)
+    }
+
+    @deliver(envelope)
+  }
+}
+
+// The replacement gets its copies, but no order moves meanwhile.
+fn World.swap_server_of(edit self, lot: LotId) {
+  id = @rng.choice(@cluster.chains()[Int(lot)]) else panic("a chain isn't empty")
+  if not @cluster.can_spare(id) { return }
+
+  held_up = replace(edit @in_flight, [])
+  @cluster.crash(id)
+  @replace(id)
+  for _round in 0..2 {
+    while @in_flight.pop() is some(envelope) {
+      if envelope.message is not :prepare(_) { @deliver(envelope) }
+    }
+
+    @send(@cluster.retry(:server(id.replacement())))
+  }
+
+  @in_flight = held_up
 }
 
 fn World.open(edit self) {
   request = @random_request()
+  earlier = List.filled_by(@requests.size, id => OrderId(id))
+  @commits_known.push(earlier.filter(id => @cluster.outcome(id)?.verdict is some(:committed(_))))
   @requests.push(request)
   @send(@cluster.open(OrderId(@requests.size - 1), request))
 }
@@ -243,6 +302,16 @@ fn expect_exact_constraints(outcomes: [Outcome], sequence: [OrderId]) {
   }
 }
 
+// An order's reads include every commit that was answered before it opened.
+fn World.expect_fresh_reads(self, outcomes: [Outcome]) {
+  for id, outcome in outcomes {
+    known = @commits_known[id].flat_map(earlier => outcomes[Int(earlier)].order.lines)
+    for line in outcome.order.lines {
+      expect known.all(taken => taken.lot != line.lot or taken.version < line.version)
+    }
+  }
+}
+
 fn World.expect_rules_held(self) {
   outcomes = List.filled_by(@requests.size, id => {
     copy (@cluster.outcome(OrderId(id)) else panic("an order has no answer"))
@@ -254,6 +323,7 @@ fn World.expect_rules_held(self) {
   expect sequence.sorted() == committed.map(outcome => outcome.order.id)
 
   expect_exact_constraints(outcomes, sequence)
+  @expect_fresh_reads(outcomes)
   for lot, lineage in @lineages {
     expect @cluster.chains()[lot] == lineage.filter(id => @seats.has(id))
   }
@@ -298,6 +368,7 @@ type Sighting =
   | short_past_first_lot
   | wrong_shade_past_first_lot
   | copy_with_a_hold
+  | commit_overtakes_a_hold
   | lot_outlives_first_servers
 
 fn World.has_seen(self, sighting: Sighting) -> Bool {
@@ -309,6 +380,7 @@ fn World.has_seen(self, sighting: Sighting) -> Bool {
     :wrong_shade_past_first_lot => @late_refusals().has(:wrong_shade)
     :copy_with_a_hold =>
       @ever_sent.any(sent => sent.message is :state(_, given) and given.held is not none)
+    :commit_overtakes_a_hold => @was_hold_overtaken
     :lot_outlives_first_servers => @first_chains.any(chain => not chain.any(id => @seats.has(id)))
   }
 }
