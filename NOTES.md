@@ -20,6 +20,8 @@
 6. An order passes through just the servers that hold its lots, in one fixed order.
 7. An order commits only at the end of its chain. Only a failed server leaves a chain, and nobody
    joins ahead of a member. Rule 1 rests on these.
+8. Every replica of its lots has applied a commit before the order is answered, so an order that
+   starts after that answer reads the new versions.
 
 ## Other rules
 - A server is replaced only once it has really stopped, and never comes back. The nodes' rules rely
@@ -29,8 +31,7 @@
   fails a server that has a lot's only replica.
 - A message takes 1 to 20 ms, and its repeat up to a second. A node repeats itself every 200 ms, and
   a replacement starts 300 ms after the failure.
-- A lost read is repeated, so an order may see a later version than the one at its `at` time. Just
-  after a replacement, it may see a version that's one behind, and is then rejected as outdated.
+- A lost read is repeated, so an order may see a later version than the one at its `at` time.
 - An order is rejected at the first lot of its chain that can't fill it. That lot checks the shade,
   then the version, then the count.
 - Orders with no constraint between them may be printed in either order, whatever their times.

@@ -56,8 +56,8 @@ Each line is one of these, and `#` starts a comment. Times are simulated millise
   It adds a constraint: the order that made this version must come first. An order that finds a lot
   held waits its turn, which can't deadlock, since all chains run the same way (src/replica.stet).
 - **On the way back,** each replica applies the verdict and remembers it. The chain's last server
-  commits, or the first that can't fill the order rejects it. A node repeats its message until it
-  has a reply (src/server.stet).
+  commits, or the first that can't fill the order rejects it. A verdict that has skipped a replica
+  is ignored. A node repeats its message until it has a reply (src/server.stet).
 - **A replacement** joins its lots' chains at the tail, and copies each lot, with its hold and its
   verdicts, from the server ahead. A keeper announces the new roster over the same network, and
   never sees an order (src/roster.stet, src/keeper.stet).
@@ -84,7 +84,8 @@ tested.
 
 **A server,** going by the newest roster that it has heard of
 - It makes a commit only if it's the tail of the order's last lot, and holds that lot for the order.
-  Any other verdict on a held order is one that was sent to it, and it applies that.
+  Any other verdict on a held order is one that was sent to it. It applies that exactly when it
+  comes from the lot's next replica, or it's the lot's tail.
 - It sends an order on only while it holds it, and only to the next server of the chain. It sends a
   verdict back only once it has recorded it, and only one hop.
 - It sends on or commits any new order that a free lot can fill, and each retry repeats every hold.
@@ -117,6 +118,7 @@ proved that no report is made unless the audit has passed, and that then:
 - That the audit always passes, and that no node panics.
 - That every order is answered, and that a rejection's reason is true of the lot's real history.
 - That all the nodes' rosters add up to one fixed order of servers, in which no replica is skipped.
+- That every replica has a commit before the order is answered, so that later orders read it.
 - That an order's constraints name just the last order before it on each lot.
 - Reading plans, setting up the nodes, carrying their messages, collecting the outcomes and replicas
   for the audit, and the rest of the report's text.

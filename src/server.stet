@@ -42,11 +42,12 @@ pub fn Server.joining(id: ServerId, roster: Frozen<Roster>) -> Server {
 }
 
 pub fn Server.receive(edit self, from: Address, message: Message, edit outbox: Outbox) {
-  // A verdict is applied only if it has come back for that lot, or if it's a commit and the order's
-  // chain ends here.
+  // A verdict is applied only if it has come back for that lot without skipping the next replica,
+  // or if it's a commit and the order's chain ends here.
   claim before Replica.settle(replica, order, verdict) {
     if replica.held is some(held) and held.order.id == order {
-      message == :settle(held.line().lot, order, verdict)
+      (message == :settle(held.line().lot, order, verdict)
+          and (old self).is_way_back(held.line().lot, from))
         or ((old self).ends_chain_of(held) and verdict == :committed(held.after))
     }
   }
@@ -68,7 +69,8 @@ pub fn Server.receive(edit self, from: Address, message: Message, edit outbox: O
 
   claim if message is :settle(lot, order, verdict)
       and (old @replicas).get(lot) is some(replica)
-      and replica.is_held_for(order) {
+      and replica.is_held_for(order)
+      and (old self).is_way_back(lot, from) {
     @replicas.get(lot) is some(later) and later.verdicts.get(order) == verdict
   }
 
@@ -95,14 +97,16 @@ pub fn Server.receive(edit self, from: Address, message: Message, edit outbox: O
       outbox.send(from, :version(lot, replica.lot.version))
     }
     :prepare(ticket) => @prepare(ticket, edit outbox)
-    :settle(lot, order, verdict) => for ticket in @settle(lot, order, verdict, edit outbox) {
-      invariant identical(@roster, old @roster)
-      invariant outbox.follows(old outbox) and every envelope in outbox.since(old outbox) {
-        @may_relay(envelope, (old self).tickets_for(message))
-      }
+    :settle(lot, order, verdict) => if not @would_skip_successor(lot, from) {
+      for ticket in @settle(lot, order, verdict, edit outbox) {
+        invariant identical(@roster, old @roster)
+        invariant outbox.follows(old outbox) and every envelope in outbox.since(old outbox) {
+          @may_relay(envelope, (old self).tickets_for(message))
+        }
 
-      prove (old self).tickets_for(message).has(ticket)
-      @prepare(ticket, edit outbox)
+        prove (old self).tickets_for(message).has(ticket)
+        @prepare(ticket, edit outbox)
+      }
     }
     :announce(announced) => {
       roster.adopt(edit @roster, announced)
@@ -134,6 +138,14 @@ pub fn Server.retry(self, edit outbox: Outbox) {
     donor = @roster.predecessor(lot, @id) else panic("a lot's last copy is never lost")
     outbox.send(:server(donor), :fetch(lot))
   }
+}
+
+// A verdict that was sent by an older roster can miss a new tail. If it went on, the customer could
+// be answered while that tail still gave out the old version. The retries bring it back in order.
+fn Server.would_skip_successor(self, lot: LotId, sender: Address) -> Bool {
+  claim result != @is_way_back(lot, sender)
+
+  @roster.successor(lot, @id) is some(successor) and sender != :server(successor)
 }
 
 // Until this server has heard of its new successor, it may act as the tail, and a copy would miss
@@ -229,6 +241,13 @@ fn Server.send_back(self, ticket: Ticket, verdict: Verdict, edit outbox: Outbox)
 
 pub spec fn Server.ends_chain_of(self, ticket: Ticket) -> Bool {
   ticket.step == ticket.order.lines.size - 1 and @roster.ends_at(ticket.line().lot, @id)
+}
+
+// Whether the sender is the lot's next replica, if this server knows of one.
+pub spec fn Server.is_way_back(self, lot: LotId, sender: Address) -> Bool {
+  chain = @roster.members(lot)
+  chain.find(@id) is some(place)
+    and if chain.get(place + 1) is some(behind) { sender == :server(behind) } else { true }
 }
 
 pub spec fn Server.can_take(self, ticket: Ticket) -> Bool {

@@ -23,8 +23,10 @@ fn ticket(step: Size, id: OrderId = order, second_boxes: orders.Quantity = 5) ->
   Ticket { ..Ticket.new(Order { id, shade: "ivory", lines }), step }
 }
 
+fn node(number: Size) -> Address { :server(ServerId.first(number)) }
+
 fn to_server(number: Size, take message: Message) -> List<(Address, Message)> {
-  [(:server(ServerId.first(number)), message)]
+  [(node(number), message)]
 }
 
 fn sent(outbox: Outbox) -> List<(Address, Message)> {
@@ -56,9 +58,9 @@ test "an order goes out through each replica of each lot, and commits on the way
   second: Message = :settle(second_lot, order, committed)
   first: Message = :settle(first_lot, order, committed)
   expect servers[3].replies(:prepare(ticket(1))) == to_server(2, second)
-  expect servers[2].replies(second) == to_server(1, first)
-  expect servers[1].replies(first) == to_server(0, first)
-  expect servers[0].replies(first) == [(:clerk(order), :answer(committed))]
+  expect servers[2].replies(second, from: node(3)) == to_server(1, first)
+  expect servers[1].replies(first, from: node(2)) == to_server(0, first)
+  expect servers[0].replies(first, from: node(1)) == [(:clerk(order), :answer(committed))]
   expect servers.map(each => each.replicas.values()[0].lot.boxes) == [6, 6, 5, 5]
 }
 
@@ -76,7 +78,7 @@ test "a held order is sent again until its verdict comes, and then the next one 
 
   rejected: Verdict = :rejected(second_lot, :wrong_shade)
   next = to_server(1, :prepare(ticket(0, OrderId(8))))
-  expect head.replies(:settle(first_lot, order, rejected))
+  expect head.replies(:settle(first_lot, order, rejected), from: node(1))
     == [(:clerk(order), :answer(rejected)), next[0]]
   expect head.retries() == next
 }
@@ -85,6 +87,6 @@ test "a read gives the committed version, and not a held order's" {
   var tail = server(1)
   _ = tail.replies(:prepare(ticket(0)))
   expect tail.replies(:read(first_lot)) == [(:clerk(order), :version(first_lot, 0))]
-  _ = tail.replies(:settle(first_lot, order, committed))
+  _ = tail.replies(:settle(first_lot, order, committed), from: node(2))
   expect tail.replies(:read(first_lot)) == [(:clerk(order), :version(first_lot, 1))]
 }
