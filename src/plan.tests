@@ -18,6 +18,11 @@ test "a plan's lots, servers and orders are numbered as they first appear" {
   expect plan.orders == [PlannedOrder { name: "hall", request, opens: 5, confirmed: 9 }]
 }
 
+test "a lone carriage return ends a line" {
+  plan = parse("lot A ivory 10 on s1 s2\rorder x ivory A:1\r")
+  expect plan.servers == ["s1", "s2"] and plan.orders.size == 1
+}
+
 expect parse("") == Plan {}
 expect parse("{two_lots}fail s1 at 5").failures == [PlannedFailure { seat: 0, at: 5 }]
 
