@@ -23,6 +23,23 @@ test "a lone carriage return ends a line" {
   expect plan.servers == ["s1", "s2"] and plan.orders.size == 1
 }
 
+table LineEnd | text: Str {
+  lf          | "\n"
+  cr_lf       | "\r\n"
+  cr          | "\r"
+}
+
+test "a plan and its line numbers are the same, however its lines end" {
+  lines = ["lot A ivory 10 on s1 s2", "order x ivory A:1", "fail s1 at 5"]
+  var text = ""
+  for line in lines {
+    text.add(line + each("", " # note") + each(LineEnd.all).text)
+  }
+
+  expect parse(text) == parse(lines.join("\n"))
+  expect parse(text + "tile") fails Mistake { line_number: 4, .. }
+}
+
 expect parse("") == Plan {}
 expect parse("{two_lots}fail s1 at 5").failures == [PlannedFailure { seat: 0, at: 5 }]
 
