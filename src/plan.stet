@@ -39,7 +39,9 @@ pub data Mistake { line_number: Int, message: Text }
 
 pub fn parse(text: Str) -> Plan {
   var parser = Parser {}
-  for index, line in text.lines() {
+
+  // `lines` doesn't split at a lone CR, which `words` would then take for a space.
+  for index, line in text.replace("\r\n", "\n").replace("\r", "\n").lines() {
     (content, _) = line.cut('#')
     parser.add_line(content.words().list()) catch problem {
       fail Mistake { line_number: index + 1, message: problem.message }
