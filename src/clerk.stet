@@ -12,7 +12,7 @@ type Stage = reading(Map<LotId, Version>) | placed(Ticket) | answered(Outcome)
 pub type Clerk {
   id: OrderId,
   request: Request,
-  roster: Frozen<Roster>,
+  pub readonly roster: Frozen<Roster>,
   stage: Stage = :reading(Map()),
   is_confirmed: Bool = false,
 }

@@ -162,3 +162,31 @@ test "an order that starts after another's answer isn't outdated by it, even at 
   cluster.recover()
   expect cluster.verdict(1) == :committed([OrderId(0)])
 }
+
+type Seat = Size where it <= 4
+type Step = open_order | place_order | replace_server(Seat)
+
+// A roster is as large as the plan, so memory would grow with each one that was left behind.
+test "a quiet cluster keeps only the latest roster" (steps: List<Step>) {
+  var cluster = three_lots(), placed = 0
+  var seats = List.filled_by(5, seat => ServerId.first(seat))
+  for step in steps {
+    match step {
+      :open_order => cluster.read(cluster.clerks.size, ivory([(0, 1), (1, 1)]))
+      :place_order => if placed < cluster.clerks.size {
+        _ = cluster.place(placed)
+        placed += 1
+      }
+      :replace_server(seat) => {
+        cluster.crash(seats[seat])
+        _ = cluster.replace(seats[seat])
+        seats[seat] = seats[seat].replacement()
+      }
+    }
+
+    cluster.recover()
+    epochs = cluster.servers.map((_, server) => server.roster.epoch)
+      + cluster.clerks.map((_, clerk) => clerk.roster.epoch)
+    expect Set.of(epochs) == Set.of([cluster.keeper.roster.epoch])
+  }
+}

@@ -11,7 +11,7 @@ import ./roster { Roster, ServerId }
 pub type Server {
   pub readonly id: ServerId,
   pub readonly replicas: Map<LotId, Replica>,
-  roster: Frozen<Roster>,
+  pub readonly roster: Frozen<Roster>,
   busy: Set<LotId> = Set(),     // The lots that are held for an order that has been sent on.
   missing: Set<LotId> = Set(),  // A replacement ignores these lots until it has copied them.
 }
