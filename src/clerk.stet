@@ -12,7 +12,7 @@ type Stage = reading(Map<LotId, Version>) | placed(Ticket) | answered(Outcome)
 pub type Clerk {
   id: OrderId,
   request: Request,
-  pub readonly roster: Frozen<Roster>,
+  pub readonly roster: Frozen<Roster>?,
   stage: Stage = :reading(Map()),
   is_confirmed: Bool = false,
 }
@@ -27,6 +27,8 @@ pub type Clerk {
   claim if @stage is :answered(outcome) {
     outcome.order.id == @id and outcome.order.is_for(@request)
   }
+  // Nobody tells an answered clerk of new rosters, so it mustn't keep an old one in memory.
+  claim (@roster is none) == (@stage is :answered(_))
   // An order never changes once it's placed, and nor does its answer.
   claim every method {
     @id == old @id
@@ -56,11 +58,13 @@ pub spec fn Clerk.goes_on_from(self, versions: SpecMap<LotId, Version>) -> Bool 
 // A clerk reads just its own lots, and hands its order only to the start of the chain.
 pub spec fn Clerk.may_send(self, envelope: Envelope) -> Bool {
   match (envelope.to, envelope.message) {
-    (:server(server), :read(lot)) =>
-      @request.wants.any(want => want.lot == lot) and @roster.ends_at(lot, server)
-    (:server(server), :prepare(ticket)) =>
-      @stage == :placed(ticket) and @roster.starts_at(ticket.line().lot, server)
-    (:keeper, :heard(epoch)) => epoch == @roster.epoch
+    (:server(server), :read(lot)) => @request.wants.any(want => want.lot == lot)
+      and @roster is some(known)
+      and known.ends_at(lot, server)
+    (:server(server), :prepare(ticket)) => @stage == :placed(ticket)
+      and @roster is some(known)
+      and known.starts_at(ticket.line().lot, server)
+    (:keeper, :heard(epoch)) => @roster is none or @roster?.epoch == epoch
     else => false
   }
 }
@@ -111,7 +115,12 @@ pub fn Clerk.receive(edit self, message: Message, edit outbox: Outbox) {
   }
 
   claim @is_confirmed == old @is_confirmed
-  claim if message is :announce(announced) { @roster.epoch >= announced.epoch }
+  claim if message is :announce(announced) {
+    outbox.since(old outbox) is [reply]
+      and reply.message is :heard(epoch)
+      and epoch >= announced.epoch
+  }
+
   claim every envelope in outbox.since(old outbox) { @may_send(envelope) }
 
   match message {
@@ -121,10 +130,11 @@ pub fn Clerk.receive(edit self, message: Message, edit outbox: Outbox) {
     }
     :answer(verdict) => if @stage is :placed(ticket) {
       @stage = :answered(Outcome { order: copy ticket.order.value, verdict })
+      @roster = none
     }
     :announce(announced) => {
-      roster.adopt(edit @roster, announced)
-      outbox.send(:keeper, :heard(@roster.epoch))
+      if edit @roster is some(known) { roster.adopt(edit known, announced) }
+      outbox.send(:keeper, :heard(@roster?.epoch else announced.epoch))
     }
     else => panic("a clerk was sent a message for another kind of node")
   }
@@ -146,13 +156,12 @@ pub fn Clerk.retry(self, edit outbox: Outbox) {
     :answered(_) => outbox.since(old outbox).is_empty()
   }
 
+  known = @roster else return
   match @stage {
     :reading(versions) => for want in @request.wants {
-      if not versions.has(want.lot) {
-        outbox.send(:server(@roster.tail(want.lot)), :read(want.lot))
-      }
+      if not versions.has(want.lot) { outbox.send(:server(known.tail(want.lot)), :read(want.lot)) }
     }
-    :placed(ticket) => outbox.send(:server(@roster.head(ticket.line().lot)), :prepare(ticket))
+    :placed(ticket) => outbox.send(:server(known.head(ticket.line().lot)), :prepare(ticket))
     :answered(_) => {}
   }
 }

@@ -186,7 +186,7 @@ test "a quiet cluster keeps only the latest roster" (steps: List<Step>) {
 
     cluster.recover()
     epochs = cluster.servers.map((_, server) => server.roster.epoch)
-      + cluster.clerks.map((_, clerk) => clerk.roster.epoch)
+      + cluster.clerks.filter_map((_, clerk) => clerk.roster?.epoch)
     expect Set.of(epochs) == Set.of([cluster.keeper.roster.epoch])
   }
 }
