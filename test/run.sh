@@ -3,7 +3,7 @@
 set -e
 
 check() {
-  "$PROGRAM" run plan "$@" > report
+  timeout 60 "$PROGRAM" run plan "$@" > report  # Each of these needs just a few seconds.
   awk '
     function broken(why) { print why ": " $0; failed = 1; exit 1 }
     FILENAME == "plan" {
@@ -48,6 +48,11 @@ check
 # Many lots on each server.
 "$PROGRAM" invent --lots 100000 --orders 50000 --failures 5 > plan
 check
+
+# Far more failures than the servers can get through on time.
+"$PROGRAM" invent --failures 100000 > plan
+check
+test "$(grep -c 'replaced by' report)" = 100000
 
 # The worst network that's allowed.
 "$PROGRAM" invent > plan
