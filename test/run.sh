@@ -49,6 +49,19 @@ check
 "$PROGRAM" invent --lots 100000 --orders 50000 --failures 5 > plan
 check
 
+# A failure costs no more for the orders that have finished, or for the failures that are to come.
+for orders in 300000 1; do
+  for gap in 1000 0; do
+    awk -v orders=$orders -v gap=$gap 'BEGIN {
+      print "lot A ivory 300000 on s1\nlot B ivory 1 on s2 s3"
+      for (i = 1; i <= orders; i++) print "order o" i " ivory A:1 at " i "000"
+      for (i = 1; i <= 100000; i++) printf "fail s%d at %d\n", 2 + i % 2, 400000000 + i * gap
+    }' > plan
+    check
+    test "$(grep -c 'replaced by' report)" = 100000
+  done
+done
+
 # Far more failures than the servers can get through on time.
 "$PROGRAM" invent --failures 100000 > plan
 check
