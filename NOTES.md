@@ -27,13 +27,15 @@
 - A server is replaced only once it has really stopped, and never comes back. The nodes' rules rely
   on that, and the keeper itself never fails.
 - A failure is put off while it would destroy a lot's last finished copy, or while that server
-  awaits its replacement. The report gives the time at which it happened. A plan is refused if it
-  fails a server that has a lot's only replica.
+  awaits its replacement. A server's overdue failures are tried one at a time, every 200 ms, and
+  the report gives the time at which each happened. A plan is refused if it fails a server that has
+  a lot's only replica.
 - A message takes 1 to 20 ms, and its repeat up to a second. A node repeats itself every 200 ms, and
   a replacement starts 300 ms after the failure.
 - A lost read is repeated, so an order may see a later version than the one at its `at` time.
 - An order is rejected at the first lot of its chain that can't fill it. That lot checks the shade,
   then the version, then the count.
+- The report groups the digits of a lot's count, as in `1,000 boxes`. A plan can't.
 - Orders with no constraint between them may be printed in either order, whatever their times.
 - A lot or a server has to appear in a `lot` line before an order or a failure names it. An order
   names each lot once, for at least one box. Names and shades are compared exactly, case included.

@@ -13,6 +13,7 @@ pub type Cluster {
   keeper: Keeper,
   servers: Map<ServerId, Server>,  // Those that haven't failed.
   clerks: Map<OrderId, Clerk> = Map(),
+  recent: List<OrderId> = [],  // Every unanswered order, and some that were answered lately.
 }
   // A running server never leaves a chain, and nobody gets ahead of it there.
   claim every method {
@@ -49,6 +50,7 @@ pub fn Cluster.open(edit self, id: OrderId, request: Request) -> List<Envelope> 
   require not @clerks.has(id)
 
   @clerks[id] = Clerk.new(id, request, @keeper.roster)
+  @recent.push(id)
   @retry(:clerk(id))
 }
 
@@ -123,13 +125,8 @@ pub fn Cluster.replace(edit self, failed: ServerId) -> List<Envelope> {
   require not @is_running(failed)
 
   servers = @servers.map((id, _) => Address.server(id))
-  clerks = @clerks.filter_map((id, clerk) => if clerk.outcome() is none {
-    Address.clerk(id)
-  } else {
-    none
-  })
-
-  @keeper.replace(failed, servers + clerks)
+  @recent = @recent.filter(id => @outcome(id) is none)
+  @keeper.replace(failed, servers + @recent.map(id => Address.clerk(id)))
 
   id = failed.replacement()
   @servers[id] = Server.joining(id, @keeper.roster)

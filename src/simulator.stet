@@ -53,6 +53,7 @@ type Task =
   | deliver(Envelope)
   | retry(Address)
   | crash(seat: Size)
+  | retry_crash(seat: Size)
   | replace(ServerId)
 
 type Simulator {
@@ -60,6 +61,7 @@ type Simulator {
   network: Network,
   seats: List<ServerId>,  // The latest server in each seat.
   failures: List<Failure> = [],
+  overdue: Map<Size, Int> = Map(),  // How many failures have been put off, in each seat.
   agenda: Agenda = Agenda {},
   timers: Set<Address> = Set(),  // The nodes that have a retry on the agenda.
 }
@@ -79,7 +81,12 @@ fn Simulator.perform(edit self, task: Task, plan: Plan, watch: fn(Int, Event)) -
       @cluster.retry(node)
     }
     :crash(seat) => {
-      @crash(seat, watch)
+      @overdue.increment(seat)
+      if @overdue[seat] == 1 { @try_crash(seat, watch) }
+      []
+    }
+    :retry_crash(seat) => {
+      @try_crash(seat, watch)
       []
     }
     :replace(failed) => {
@@ -90,18 +97,19 @@ fn Simulator.perform(edit self, task: Task, plan: Plan, watch: fn(Int, Event)) -
   }
 }
 
-// A failure is put off while its seat is empty, or while it would destroy a lot's last copy.
-fn Simulator.crash(edit self, seat: Size, watch: fn(Int, Event)) {
+// A failure is put off while its seat is empty, or while it would destroy a lot's last copy. A seat
+// has one retry on the agenda, however many of its failures are overdue.
+fn Simulator.try_crash(edit self, seat: Size, watch: fn(Int, Event)) {
   server = @seats[seat]
-  if not @cluster.can_spare(server) {
-    @agenda.add(retry_ms, :crash(seat))
-    return
+  if @cluster.can_spare(server) {
+    watch(@agenda.now, :failed(server))
+    @cluster.crash(server)
+    @agenda.add(replacement_ms, :replace(server))
+    @failures.push(Failure { server, at: @agenda.now, replaced_at: @agenda.now + replacement_ms })
+    @overdue[seat] -= 1
   }
 
-  watch(@agenda.now, :failed(server))
-  @cluster.crash(server)
-  @agenda.add(replacement_ms, :replace(server))
-  @failures.push(Failure { server, at: @agenda.now, replaced_at: @agenda.now + replacement_ms })
+  if @overdue[seat] > 0 { @agenda.add(retry_ms, :retry_crash(seat)) }
 }
 
 // Any message may be lost, so sending one starts its sender's timer.

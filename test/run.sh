@@ -32,6 +32,7 @@ check() {
     }
     section == "Final" {
       stocked++
+      gsub(",", "", $3)  # As in 1,000 boxes.
       if (boxes[$1] != $3 || version[$1] + 0 != $6) broken("the replay leaves " boxes[$1])
     }
     END {
