@@ -97,10 +97,10 @@ for and the first versions that it's told of. It hands that only to the start of
 it at each retry, and keeps the first answer.
 
 **The roster.** A running server never leaves a chain, and nobody gets ahead of it. Only a failed
-server's replacement joins, at the tail. No crash takes a lot's last copy. The keeper tells each
-node on its list until that node has the latest roster. These rest on two things that are checked at
-each call: that a server has stopped before it's replaced, and that it can be spared before it
-crashes.
+server's replacement joins, at the tail. Only a crash takes a lot's copy, and never the last one.
+The keeper tells each node on its list until that node has the latest roster. These rest on what's
+checked at each call: that a server has stopped before it's replaced, that its replacement isn't
+running yet, and that it can be spared before it crashes.
 
 These proofs don't follow a message from one node to another. Nor do they cover a step that panics,
 as a replica does if it's free and is offered an order from a version that it hasn't reached.

@@ -23,9 +23,12 @@ pub type Cluster {
       }
     }
   }
-  // Only a crash stops a server.
+  // Only a crash stops a server, or takes a replica from it.
   claim every method except [crash] {
-    every id, _ in old @servers { @servers.has(id) }
+    every id, server in old @servers {
+      @servers.get(id) is some(later)
+        and every lot, _ in server.replicas { later.replicas.has(lot) }
+    }
   }
 
 // `chains` has the servers that hold each of the lots.
@@ -122,7 +125,7 @@ pub fn Cluster.crash(edit self, id: ServerId) {
 
 // Starts an empty server in place of one that has crashed, and has the keeper announce it.
 pub fn Cluster.replace(edit self, failed: ServerId) -> List<Envelope> {
-  require not @is_running(failed)
+  require not @is_running(failed) and not @is_running(failed.replacement())
 
   servers = @servers.map((id, _) => Address.server(id))
   @recent = @recent.filter(id => @outcome(id) is none)
