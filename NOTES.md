@@ -8,6 +8,10 @@
   those that made the versions it read.
 - **Should a rejected order be placed again on fresh versions?** Here it isn't. Rejection is final.
 - **What if every replica of a lot fails?** The lot would be lost, so the simulator never does that.
+- **Should a node that has waited long repeat itself less often?** Here it repeats every 200 ms, so
+  a queue of orders that are each rejected at a later lot sends messages by the square of its
+  length. Backing off would end that, but on a lossy network orders would be placed later, and more
+  of them would be outdated.
 
 ## Rules that must always hold
 1. An order takes its boxes from all of its lots or from none, and never twice.

@@ -37,8 +37,8 @@ and options always give the same output. The first run above prints:
 
     Messages: 106 sent, 9 dropped, 3 repeated
 
-It exits with 0 even if orders are rejected, with 2 for a bad plan or option, and with 1 if its own
-check of the run fails.
+It exits with 0 even if orders are rejected, with 2 for a bad plan or option, with 1 if its own
+check of the run fails, and with 101 if its output can't be written.
 
 ## Plans
 Each line is one of these, and `#` starts a comment. Times are simulated milliseconds.
@@ -128,4 +128,6 @@ any time and any number of times. It checks the route of each order and verdict 
 src/simulator.tests compares verdicts with plain counting. src/main.tests and, for large runs,
 test/run.sh replay reports from their text.
 
-A million orders on 10,000 lots take about 25 seconds and 1.5 GB.
+A million orders on 10,000 lots take about 25 seconds and 1.5 GB. Long waits cost more, since nodes
+repeat themselves all through them: 10,000 orders that queue at one lot, each to be rejected at the
+next, send 26 million messages and take about 15 seconds, and 30,000 take minutes.
