@@ -5,7 +5,7 @@ import ./audit
 import ./clerk { Outcome }
 import ./cluster { Cluster }
 import ./messages { Address, Envelope }
-import ./orders { LotId, OrderId, Refusal, Request, Ticket, Verdict, Want }
+import ./orders { LotId, OrderId, Refusal, Request, Ticket, TryId, Verdict, Want }
 import ./roster { Chain, ServerId }
 import ./stock { Lot }
 
@@ -34,7 +34,7 @@ type World {
   confirmed: Int = 0,
   in_flight: List<Envelope> = [],
   ever_sent: List<Envelope> = [],
-  did_commit: Map<OrderId, Bool> = Map(),  // What any message has said of each order.
+  did_commit: Map<TryId, Bool> = Map(),  // What any message has said of each try.
   was_hold_overtaken: Bool = false,
   commits_known: List<List<OrderId>> = [],  // Those that had been answered when each order opened.
 }
@@ -78,15 +78,16 @@ fn World.send(edit self, envelopes: [Envelope]) {
         expect @rank(envelope.to, lot) is not none
       }
       :prepare(ticket) => @expect_step_out(envelope, ticket)
-      :settle(lot, order, verdict) => {
-        @expect_step_back(envelope, order, lot)
-        @expect_one_fate(order, verdict)
+      :settle(lot, try_id, verdict) => {
+        @expect_step_back(envelope, try_id.order, lot)
+        @expect_one_fate(try_id, verdict)
       }
-      :answer(verdict) => {
+      :answer(number, verdict) => {
         :clerk(order) = envelope.to else panic("an answer is for a clerk")
         expect @rank(envelope.from, @lots_of(order)[0]) is not none
-        @expect_one_fate(order, verdict)
-        if verdict is :committed(_) { @expect_applied_everywhere(order) }
+        try_id = TryId { order, number }
+        @expect_one_fate(try_id, verdict)
+        if verdict is :committed(_) { @expect_applied_everywhere(try_id) }
       }
       else => {}
     }
@@ -122,14 +123,17 @@ fn World.expect_step_out(self, envelope: Envelope, ticket: Ticket) {
       envelope.from == :clerk(order)
     }
 
-  for earlier in lots[..ticket.step] { @expect_visited(order, earlier, @lineages[Int(earlier)]) }
-  @expect_visited(order, lot, @lineages[Int(lot)][..rank])
+  for earlier in lots[..ticket.step] {
+    @expect_visited(ticket.try_id(), earlier, @lineages[Int(earlier)])
+  }
+
+  @expect_visited(ticket.try_id(), lot, @lineages[Int(lot)][..rank])
 }
 
-fn World.expect_visited(self, order: OrderId, lot: LotId, servers: [ServerId]) {
+fn World.expect_visited(self, try_id: TryId, lot: LotId, servers: [ServerId]) {
   for id in servers {
     replica = @cluster.replica(id, lot) else continue
-    expect replica.is_held_for(order) or replica.verdicts.has(order)
+    expect replica.is_held_for(try_id) or replica.verdicts.has(try_id)
   }
 }
 
@@ -142,27 +146,27 @@ fn World.expect_step_back(self, envelope: Envelope, order: OrderId, lot: LotId) 
     or (lots.get(step + 1) is some(later) and @rank(envelope.from, later) is not none)
 }
 
-// Nobody ever says that an order committed, if anyone has said that it was rejected, or if any
+// Nobody ever says that a try committed, if anyone has said that it was rejected, or if any
 // replica of its lots could still give those boxes to another.
-fn World.expect_one_fate(edit self, order: OrderId, verdict: Verdict) {
+fn World.expect_one_fate(edit self, try_id: TryId, verdict: Verdict) {
   is_commit = verdict is :committed(_)
-  expect @did_commit.get_or_insert(order, is_commit) == is_commit
+  expect @did_commit.get_or_insert(try_id, is_commit) == is_commit
   if not is_commit { return }
 
-  for lot in @lots_of(order) {
+  for lot in @lots_of(try_id.order) {
     for id in @lineages[Int(lot)] {
       replica = @cluster.replica(id, lot) else continue
-      expect replica.is_held_for(order) or replica.verdicts.get(order) == verdict
+      expect replica.is_held_for(try_id) or replica.verdicts.get(try_id) == verdict
     }
   }
 }
 
 // A commit skips no replica on its way back, so all of them have it before the customer is told.
-fn World.expect_applied_everywhere(self, order: OrderId) {
-  for lot in @lots_of(order) {
+fn World.expect_applied_everywhere(self, try_id: TryId) {
+  for lot in @lots_of(try_id.order) {
     for id in @lineages[Int(lot)] {
       replica = @cluster.replica(id, lot) else continue
-      expect replica.verdicts.get(order) is some(:committed(_))
+      expect replica.verdicts.get(try_id) is some(:committed(_))
     }
   }
 }
@@ -200,8 +204,8 @@ fn World.deliver(edit self, envelope: Envelope) {
 
 // Whether a commit has reached a replica while one behind it still waits for the verdict.
 fn World.overtakes_a_hold(self, envelope: Envelope) -> Bool {
-  :settle(lot, order, :committed(_)) = envelope.message else return false
-  holders = @lineages[Int(lot)].filter(id => @cluster.replica(id, lot)?.is_held_for(order) == true)
+  :settle(lot, try_id, :committed(_)) = envelope.message else return false
+  holders = @lineages[Int(lot)].filter(id => @cluster.replica(id, lot)?.is_held_for(try_id) == true)
   holders.size > 1 and holders[..holders.size - 1].any(id => envelope.to == :server(id))
 }
 
@@ -374,7 +378,7 @@ type Sighting =
 fn World.has_seen(self, sighting: Sighting) -> Bool {
   match sighting {
     :commit_after_two_orders =>
-      @ever_sent.any(sent => sent.message is :answer(:committed([_, _, ..])))
+      @ever_sent.any(sent => sent.message is :answer(_, :committed([_, _, ..])))
     :outdated_past_first_lot => @late_refusals().any(reason => reason is :outdated(_, _))
     :short_past_first_lot => @late_refusals().any(reason => reason is :short(_))
     :wrong_shade_past_first_lot => @late_refusals().has(:wrong_shade)

@@ -99,7 +99,7 @@ pub fn Clerk.confirm(edit self, edit outbox: Outbox) {
 
 pub fn Clerk.receive(edit self, message: Message, edit outbox: Outbox) {
   // The outcome is the first answer that comes back.
-  claim if old @stage is :placed(_) and message is :answer(verdict) {
+  claim if old @stage is :placed(_) and message is :answer(_, verdict) {
     @outcome()?.verdict == verdict
   } else {
     @outcome() == (old self).outcome()
@@ -128,7 +128,7 @@ pub fn Clerk.receive(edit self, message: Message, edit outbox: Outbox) {
       versions[lot] = version
       @place_if_ready(edit outbox)
     }
-    :answer(verdict) => if @stage is :placed(ticket) {
+    :answer(_, verdict) => if @stage is :placed(ticket) {
       @stage = :answered(Outcome { order: copy ticket.order.value, verdict })
       @roster = none
     }

@@ -7,7 +7,7 @@ fn answered_clerk(server: ServerId) -> Clerk {
   var outbox = Outbox.new(:clerk(OrderId(0)))
   clerk.receive(:version(LotId(0), 0), edit outbox)
   clerk.confirm(edit outbox)
-  clerk.receive(:answer(:committed([])), edit outbox)
+  clerk.receive(:answer(1, :committed([])), edit outbox)
   expect clerk.outcome() is not none
   clerk
 }

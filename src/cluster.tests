@@ -130,7 +130,7 @@ test "verdicts and constraints outlive all of a lot's first servers" {
   }
 
   replies = cluster.deliver(Envelope { ..placed, to: :server(ServerId.first(0).replacement()) })
-  expect replies.map(reply => reply.message) == [:answer(:committed([]))]
+  expect replies.map(reply => reply.message) == [:answer(1, :committed([]))]
   cluster.read(1, ivory([(0, 1)]))
   expect cluster.place(1) == :committed([OrderId(0)])
   expect cluster.boxes()[0] == [5, 5]

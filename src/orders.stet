@@ -5,6 +5,11 @@
 pub type OrderId = distinct Int
 pub type LotId = distinct Int
 
+// An order that's outdated may be placed again. Servers decide each try by itself, so that a late
+// message about one can't be taken for another's.
+pub type TryNumber = Int where 1 <= it <= 1_000_000
+pub data TryId { order: OrderId, number: TryNumber }
+
 // How many orders have taken boxes from a lot.
 pub type Version = Size
 pub type Quantity = Int where it >= 1
@@ -18,8 +23,9 @@ pub data Request { shade: Text, wants: List<Want> }
 // The boxes that an order wants from one lot, and the version of that lot which it's based on.
 pub data Line { lot: LotId, boxes: Quantity, version: Version }
 
-// Orders wait for each other along their chains. They can't deadlock, as they all go the same way.
-pub data Order { id: OrderId, shade: Text, lines: List<Line> }
+// An order as it's placed on one try. Orders wait for each other along their chains. They can't
+// deadlock, as they all go the same way.
+pub data Order { id: OrderId, try_number: TryNumber = 1, shade: Text, lines: List<Line> }
   where lines.size > 0, every i in 1..lines.size { lines[i - 1].lot < lines[i].lot }
 
 pub spec fn Order.is_for(self, request: Request) -> Bool {
@@ -40,6 +46,12 @@ pub data Ticket { order: Frozen<Order>, step: Size, after: List<OrderId> }
 
 pub fn Ticket.new(take order: Order) -> Ticket {
   Ticket { order: Frozen.of(order), step: 0, after: [] }
+}
+
+pub fn Ticket.try_id(self) -> TryId {
+  claim result.order == @order.id and result.number == @order.try_number
+
+  TryId { order: @order.id, number: @order.try_number }
 }
 
 pub fn Ticket.line(self) -> Line {

@@ -1,21 +1,22 @@
 // The rules that one replica of one lot follows.
 //
 // On an order's way out, the replica checks it and holds the lot for it. On the way back, it learns
-// the verdict and lets the lot go. Any message may be repeated, so it remembers every verdict.
-import ./orders { LotId, OrderId, Ticket, Verdict }
+// the verdict and lets the lot go. Any message may be repeated, so it remembers the verdict on
+// every try.
+import ./orders { LotId, OrderId, Ticket, TryId, Verdict }
 import ./stock { Lot }
 
 pub type Replica {
   pub readonly lot: Lot,
   pub readonly last_taker: OrderId? = none,  // The order that made the lot's current version.
   pub readonly held: Ticket? = none,
-  pub readonly verdicts: Map<OrderId, Verdict> = Map(),
-  pub readonly waiting: Map<OrderId, Ticket> = Map(),  // Behind the held order, as they arrived.
+  pub readonly verdicts: Map<TryId, Verdict> = Map(),
+  pub readonly waiting: Map<TryId, Ticket> = Map(),  // Behind the held order, as they arrived.
 }
   // An order that was let through can still be filled, however long its verdict takes.
   claim if @held is some(ticket) { @lot.can_fill(ticket.order.shade, ticket.line()) }
-  // An order that has its verdict can't take boxes again.
-  claim if @held is some(ticket) { not @verdicts.has(ticket.order.id) }
+  // A try that has its verdict can't take boxes again.
+  claim if @held is some(ticket) { not @verdicts.has(ticket.try_id()) }
   // No order is left waiting for a lot that's free.
   claim if @held is none { @waiting.is_empty() }
   // Nothing but a verdict changes the lot.
@@ -49,10 +50,10 @@ pub spec fn Replica.is_copy_of(self, donor: Replica) -> Bool {
     and @waiting.is_empty()
 }
 
-pub fn Replica.is_held_for(self, id: OrderId) -> Bool {
-  claim result == (@held?.order.id == id)
+pub fn Replica.is_held_for(self, id: TryId) -> Bool {
+  claim result == (@held?.try_id() == id)
 
-  @held is some(ticket) and ticket.order.id == id
+  @held is some(ticket) and ticket.try_id() == id
 }
 
 // Whether this could be a replica of that lot. Only its hold says which lot it's of.
@@ -64,13 +65,13 @@ pub fn Replica.is_of(self, lot: LotId) -> Bool {
 // it.
 pub spec fn Replica.follows(self, earlier: Replica) -> Bool {
   (@lot == earlier.lot or @lot.version > earlier.lot.version)
-    and (every order, verdict in earlier.verdicts { @verdicts.get(order) == verdict })
-    and if earlier.held is some(held) { @held == held or @verdicts.has(held.order.id) }
+    and (every id, verdict in earlier.verdicts { @verdicts.get(id) == verdict })
+    and if earlier.held is some(held) { @held == held or @verdicts.has(held.try_id()) }
 }
 
 // Checks an order on its way out.
 pub fn Replica.offer(edit self, ticket: Ticket) -> Response {
-  spec id = ticket.order.id
+  spec id = ticket.try_id()
   spec is_new = not (old @verdicts).has(id) and not (old self).is_held_for(id)
   spec can_fill = (old @lot).can_fill(ticket.order.shade, ticket.line())
 
@@ -104,7 +105,7 @@ pub fn Replica.offer(edit self, ticket: Ticket) -> Response {
 
   // The replica remembers just what it answers, and answers with what it remembers.
   claim @verdicts.get(id) == if result is :answer(verdict) { some(verdict) } else { none }
-  claim every other: OrderId {
+  claim every other: TryId {
     other == id or @verdicts.get(other) == (old @verdicts).get(other)
   }
 
@@ -112,12 +113,12 @@ pub fn Replica.offer(edit self, ticket: Ticket) -> Response {
 
   // Any other new order joins the queue, which nobody leaves.
   claim if is_new and result is :wait { @waiting.get(id) == ticket }
-  claim every other: OrderId {
+  claim every other: TryId {
     other == id or @waiting.get(other) == (old @waiting).get(other)
   }
 
-  if @verdicts.get(ticket.order.id) is some(verdict) { return :answer(verdict) }
-  if @is_held_for(ticket.order.id) { return :wait }
+  if @verdicts.get(ticket.try_id()) is some(verdict) { return :answer(verdict) }
+  if @is_held_for(ticket.try_id()) { return :wait }
 
   line = ticket.line()
   if line.version > @lot.version {
@@ -132,7 +133,7 @@ pub fn Replica.offer(edit self, ticket: Ticket) -> Response {
   // Each reason lasts, so a replica that takes over from this one can't let the order through.
   // That's why an order waits for the held one, and isn't rejected for overlapping it.
   if @lot.refusal(ticket.order.shade, line) is some(reason) {
-    @verdicts[ticket.order.id] = :rejected(line.lot, reason)
+    @verdicts[ticket.try_id()] = :rejected(line.lot, reason)
     return :answer(:rejected(line.lot, reason))
   }
 
@@ -152,7 +153,7 @@ pub spec fn gathered(after: [OrderId], last_taker: OrderId?) -> [OrderId] {
 fn Replica.queue(edit self, take ticket: Ticket) -> Response {
   proved require @held is not none
 
-  id = ticket.order.id
+  id = ticket.try_id()
   @waiting[id] = ticket
   :wait
 }
@@ -160,12 +161,12 @@ fn Replica.queue(edit self, take ticket: Ticket) -> Response {
 // The order that a verdict has settled, and those behind it, which have to be offered again.
 pub data Release { ticket: Ticket, waiting: List<Ticket> }
 
-// Applies a verdict on its way back. Returns none if the lot isn't held for that order.
-pub fn Replica.settle(edit self, id: OrderId, verdict: Verdict) -> Release? {
+// Applies a verdict on its way back. Returns none if the lot isn't held for that try.
+pub fn Replica.settle(edit self, id: TryId, verdict: Verdict) -> Release? {
   claim (result is not none) == (old self).is_held_for(id)
   claim if result is none { identical(self, old self) }
   claim every other, earlier in old @verdicts { @verdicts.get(other) == earlier }
-  claim every other: OrderId {
+  claim every other: TryId {
     other == id or @verdicts.get(other) == (old @verdicts).get(other)
   }
 
@@ -181,7 +182,7 @@ pub fn Replica.settle(edit self, id: OrderId, verdict: Verdict) -> Release? {
     @lot.boxes == old @lot.boxes - release.ticket.line().boxes
       and @lot.version == old @lot.version + 1
       and @lot.shade == old @lot.shade
-      and @last_taker == id
+      and @last_taker == id.order
   } else {
     @lot == old @lot and @last_taker == old @last_taker
   }
@@ -190,7 +191,7 @@ pub fn Replica.settle(edit self, id: OrderId, verdict: Verdict) -> Release? {
   ticket = try @held.take()
   if verdict is :committed(_) {
     @lot.fill(ticket.order.shade, ticket.line())
-    @last_taker = id
+    @last_taker = id.order
   }
 
   @verdicts[id] = verdict

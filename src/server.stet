@@ -4,7 +4,7 @@
 // An order's chain is its first lot's servers from head to tail, then its second lot's, and so on.
 // The order commits when the last of them lets it through, since every lot is then held for it.
 import ./messages { Address, Envelope, Message, Outbox }
-import ./orders { LotId, OrderId, Ticket, Verdict }
+import ./orders { LotId, Ticket, TryId, Verdict }
 import ./replica { Replica }
 import ./roster { Roster, ServerId }
 
@@ -44,9 +44,9 @@ pub fn Server.joining(id: ServerId, roster: Frozen<Roster>) -> Server {
 pub fn Server.receive(edit self, from: Address, message: Message, edit outbox: Outbox) {
   // A verdict is applied only if it has come back for that lot without skipping the next replica,
   // or if it's a commit and the order's chain ends here.
-  claim before Replica.settle(replica, order, verdict) {
-    if replica.held is some(held) and held.order.id == order {
-      (message == :settle(held.line().lot, order, verdict)
+  claim before Replica.settle(replica, id, verdict) {
+    if replica.held is some(held) and held.try_id() == id {
+      (message == :settle(held.line().lot, id, verdict)
           and (old self).is_way_back(held.line().lot, from))
         or ((old self).ends_chain_of(held) and verdict == :committed(held.after))
     }
@@ -67,11 +67,11 @@ pub fn Server.receive(edit self, from: Address, message: Message, edit outbox: O
       }
   }
 
-  claim if message is :settle(lot, order, verdict)
+  claim if message is :settle(lot, id, verdict)
       and (old @replicas).get(lot) is some(replica)
-      and replica.is_held_for(order)
+      and replica.is_held_for(id)
       and (old self).is_way_back(lot, from) {
-    @replicas.get(lot) is some(later) and later.verdicts.get(order) == verdict
+    @replicas.get(lot) is some(later) and later.verdicts.get(id) == verdict
   }
 
   claim if (old self).tracks_holds() { @tracks_holds() }
@@ -97,8 +97,8 @@ pub fn Server.receive(edit self, from: Address, message: Message, edit outbox: O
       outbox.send(from, :version(lot, replica.lot.version))
     }
     :prepare(ticket) => @prepare(ticket, edit outbox)
-    :settle(lot, order, verdict) => if not @would_skip_successor(lot, from) {
-      for ticket in @settle(lot, order, verdict, edit outbox) {
+    :settle(lot, id, verdict) => if not @would_skip_successor(lot, from) {
+      for ticket in @settle(lot, id, verdict, edit outbox) {
         invariant identical(@roster, old @roster)
         invariant outbox.follows(old outbox) and every envelope in outbox.since(old outbox) {
           @may_relay(envelope, (old self).tickets_for(message))
@@ -191,7 +191,7 @@ fn Server.advance(edit self, held: Ticket, edit outbox: Outbox) {
     outbox.send(:server(server), :prepare(onward))
   } else {
     // The end of a chain settles at once, so nothing has had time to queue behind the order.
-    _ = @settle(held.line().lot, held.order.id, :committed(held.after), edit outbox)
+    _ = @settle(held.line().lot, held.try_id(), :committed(held.after), edit outbox)
   }
 }
 
@@ -199,12 +199,12 @@ fn Server.advance(edit self, held: Ticket, edit outbox: Outbox) {
 fn Server.settle(
   edit self,
   lot: LotId,
-  order: OrderId,
+  id: TryId,
   verdict: Verdict,
   edit outbox: Outbox,
 ) -> List<Ticket> {
   edit replica = @replicas.get(lot) else return []
-  release = replica.settle(order, verdict) else return []
+  release = replica.settle(id, verdict) else return []
   _ = @busy.swap_remove(lot)
   @send_back(release.ticket, verdict, edit outbox)
   release.waiting
@@ -229,13 +229,13 @@ fn Server.send_back(self, ticket: Ticket, verdict: Verdict, edit outbox: Outbox)
   claim outbox.since(old outbox) is [envelope] and @is_hop_back(ticket, verdict, envelope)
 
   lot = ticket.line().lot
-  order = ticket.order.id
+  id = ticket.try_id()
   if @roster.predecessor(lot, @id) is some(server) {
-    outbox.send(:server(server), :settle(lot, order, verdict))
+    outbox.send(:server(server), :settle(lot, id, verdict))
   } else if ticket.order.lines.get(ticket.step - 1) is some(line) {
-    outbox.send(:server(@roster.tail(line.lot)), :settle(line.lot, order, verdict))
+    outbox.send(:server(@roster.tail(line.lot)), :settle(line.lot, id, verdict))
   } else {
-    outbox.send(:clerk(order), :answer(verdict))
+    outbox.send(:clerk(id.order), :answer(id.number, verdict))
   }
 }
 
@@ -253,7 +253,7 @@ pub spec fn Server.is_way_back(self, lot: LotId, sender: Address) -> Bool {
 pub spec fn Server.can_take(self, ticket: Ticket) -> Bool {
   @replicas.get(ticket.line().lot) is some(replica)
     and replica.held is none
-    and not replica.verdicts.has(ticket.order.id)
+    and not replica.verdicts.has(ticket.try_id())
     and replica.lot.can_fill(ticket.order.shade, ticket.line())
 }
 
@@ -279,7 +279,7 @@ pub spec fn Server.tickets_for(self, message: Message) -> [Ticket] {
 // What a server may say, as it is once it has said it.
 pub spec fn Server.may_send(self, envelope: Envelope, tickets: [Ticket]) -> Bool {
   match envelope.message {
-    :prepare(_) | :settle(_, _, _) | :answer(_) => @may_relay(envelope, tickets)
+    :prepare(_) | :settle(_, _, _) | :answer(_, _) => @may_relay(envelope, tickets)
     // A copy is whole, and goes only to a server that this one knows to be its successor.
     :state(lot, given) => envelope.to is :server(server)
       and @roster.has_link(lot, @id, server)
@@ -300,7 +300,7 @@ pub spec fn Server.may_relay(self, envelope: Envelope, tickets: [Ticket]) -> Boo
       replica.held is some(held) and @is_next_hop(held, server, onward)
     }
     // A verdict goes back only once it has been applied here, and only to the server before.
-    :settle(_, _, verdict) | :answer(verdict) => any ticket in tickets {
+    :settle(_, _, verdict) | :answer(_, verdict) => any ticket in tickets {
       @verdict_on(ticket) == verdict and @is_hop_back(ticket, verdict, envelope)
     }
     else => false
@@ -309,7 +309,7 @@ pub spec fn Server.may_relay(self, envelope: Envelope, tickets: [Ticket]) -> Boo
 
 pub spec fn Server.verdict_on(self, ticket: Ticket) -> Verdict? {
   replica = try @replicas.get(ticket.line().lot)
-  replica.verdicts.get(ticket.order.id)
+  replica.verdicts.get(ticket.try_id())
 }
 
 pub spec fn Server.is_next_hop(self, held: Ticket, server: ServerId, onward: Ticket) -> Bool {
@@ -328,7 +328,7 @@ pub spec fn Server.is_next_hop(self, held: Ticket, server: ServerId, onward: Tic
 pub spec fn Server.is_hop_back(self, ticket: Ticket, verdict: Verdict, envelope: Envelope) -> Bool {
   lot = ticket.line().lot
   match (envelope.to, envelope.message) {
-    (:server(server), :settle(target, order, sent)) => order == ticket.order.id
+    (:server(server), :settle(target, id, sent)) => id == ticket.try_id()
       and sent == verdict
       and if target == lot {
         @roster.has_link(lot, server, @id)
@@ -337,7 +337,7 @@ pub spec fn Server.is_hop_back(self, ticket: Ticket, verdict: Verdict, envelope:
           and @roster.starts_at(lot, @id)
           and @roster.ends_at(target, server)
       }
-    (:clerk(order), :answer(sent)) => order == ticket.order.id
+    (:clerk(order), :answer(number, sent)) => TryId { order, number } == ticket.try_id()
       and sent == verdict
       and ticket.step == 0
       and @roster.starts_at(lot, @id)

@@ -1,10 +1,11 @@
 import ./messages { Envelope }
-import ./orders { Line, Order }
+import ./orders { Line, Order, OrderId }
 import ./stock { Lot }
 
 const first_lot = LotId(0)
 const second_lot = LotId(1)
 const order = OrderId(7)
+const first_try = TryId { order, number: 1 }
 const committed: Verdict = :committed([])
 
 // Servers 0 and 1 hold the first lot, and servers 2 and 3 hold the second.
@@ -55,19 +56,19 @@ test "an order goes out through each replica of each lot, and commits on the way
   expect servers[1].replies(:prepare(ticket(0))) == to_server(2, :prepare(ticket(1)))
   expect servers[2].replies(:prepare(ticket(1))) == to_server(3, :prepare(ticket(1)))
 
-  second: Message = :settle(second_lot, order, committed)
-  first: Message = :settle(first_lot, order, committed)
+  second: Message = :settle(second_lot, first_try, committed)
+  first: Message = :settle(first_lot, first_try, committed)
   expect servers[3].replies(:prepare(ticket(1))) == to_server(2, second)
   expect servers[2].replies(second, from: node(3)) == to_server(1, first)
   expect servers[1].replies(first, from: node(2)) == to_server(0, first)
-  expect servers[0].replies(first, from: node(1)) == [(:clerk(order), :answer(committed))]
+  expect servers[0].replies(first, from: node(1)) == [(:clerk(order), :answer(1, committed))]
   expect servers.map(each => each.replicas.values()[0].lot.boxes) == [6, 6, 5, 5]
 }
 
 test "an order turns back at the lot that refuses it" {
   var head = server(2)
   expect head.replies(:prepare(ticket(1, second_boxes: 11)))
-    == to_server(1, :settle(first_lot, order, :rejected(second_lot, :short(10))))
+    == to_server(1, :settle(first_lot, first_try, :rejected(second_lot, :short(10))))
 }
 
 test "a held order is sent again until its verdict comes, and then the next one goes" {
@@ -78,8 +79,8 @@ test "a held order is sent again until its verdict comes, and then the next one 
 
   rejected: Verdict = :rejected(second_lot, :wrong_shade)
   next = to_server(1, :prepare(ticket(0, OrderId(8))))
-  expect head.replies(:settle(first_lot, order, rejected), from: node(1))
-    == [(:clerk(order), :answer(rejected)), next[0]]
+  expect head.replies(:settle(first_lot, first_try, rejected), from: node(1))
+    == [(:clerk(order), :answer(1, rejected)), next[0]]
   expect head.retries() == next
 }
 
@@ -87,6 +88,21 @@ test "a read gives the committed version, and not a held order's" {
   var tail = server(1)
   _ = tail.replies(:prepare(ticket(0)))
   expect tail.replies(:read(first_lot)) == [(:clerk(order), :version(first_lot, 0))]
-  _ = tail.replies(:settle(first_lot, order, committed), from: node(2))
+  _ = tail.replies(:settle(first_lot, first_try, committed), from: node(2))
   expect tail.replies(:read(first_lot)) == [(:clerk(order), :version(first_lot, 1))]
+}
+
+test "a verdict says which try it's on, and a late one doesn't settle the next try" {
+  var head = server(0)
+  rejected: Verdict = :rejected(second_lot, :outdated(0, 1))
+  _ = head.replies(:prepare(ticket(0)))
+  _ = head.replies(:settle(first_lot, first_try, rejected), from: node(1))
+
+  again = Ticket.new(Order { ..ticket(0).order.value, try_number: 2 })
+  expect head.replies(:prepare(again)) == to_server(1, :prepare(again))
+  expect head.replies(:settle(first_lot, first_try, rejected), from: node(1)) == []
+  expect head.replies(:prepare(ticket(0))) == [(:clerk(order), :answer(1, rejected))]
+  expect head.replies(:settle(first_lot, again.try_id(), committed), from: node(1))
+    == [(:clerk(order), :answer(2, committed))]
+  expect head.replicas[first_lot].lot.boxes == 6
 }

@@ -37,12 +37,12 @@ fn describe_message(plan: Plan, message: Message) -> Text {
       lot = plan.lot_name(ticket.line().lot)
       "check {plan.order_name(ticket.order.id)} on {lot}{report.constraints(plan, ticket.after)}"
     }
-    :settle(lot, order, verdict) => {
+    :settle(lot, id, verdict) => {
       action = if verdict is :committed(_) { "commit" } else { "reject" }
-      "{action} {plan.order_name(order)} on {plan.lot_name(lot)}"
+      "{action} {plan.order_name(id.order)} on {plan.lot_name(lot)}"
     }
-    :answer(:committed(_)) => "committed"
-    :answer(:rejected(_, _)) => "rejected"
+    :answer(_, :committed(_)) => "committed"
+    :answer(_, :rejected(_, _)) => "rejected"
     :announce(roster) => "use roster {roster.epoch}"
     :heard(epoch) => "using roster {epoch}"
     :fetch(lot) => "send a copy of {plan.lot_name(lot)}"
