@@ -73,7 +73,7 @@ fn World.nodes(self) -> List<Address> {
 fn World.send(edit self, envelopes: [Envelope]) {
   for envelope in envelopes {
     match envelope.message {
-      :read(lot) => {
+      :read(lot, _) => {
         expect envelope.from is :clerk(order) and @lots_of(order).has(lot)
         expect @rank(envelope.to, lot) is not none
       }

@@ -7,15 +7,15 @@ import ./roster { Roster, ServerId }
 pub type Address = server(ServerId) | clerk(OrderId) | keeper
 
 pub type Message =
-  | read(LotId)                    // from a clerk to a lot's tail
-  | version(LotId, Version)        // the reply to that
-  | prepare(Ticket)                // an order on its way out
-  | settle(LotId, TryId, Verdict)  // its verdict on the way back
-  | answer(TryNumber, Verdict)     // the last step back, to the clerk
-  | announce(Frozen<Roster>)       // from the keeper, after a replacement
-  | heard(epoch: Size)             // the reply to that
-  | fetch(LotId)                   // from a replacement to the server ahead of it
-  | state(LotId, Frozen<Replica>)  // the reply to that
+  | read(LotId, TryNumber)              // from a clerk to a lot's tail
+  | version(LotId, TryNumber, Version)  // the reply to that
+  | prepare(Ticket)                     // an order on its way out
+  | settle(LotId, TryId, Verdict)       // its verdict on the way back
+  | answer(TryNumber, Verdict)          // the last step back, to the clerk
+  | announce(Frozen<Roster>)            // from the keeper, after a replacement
+  | heard(epoch: Size)                  // the reply to that
+  | fetch(LotId)                        // from a replacement to the server ahead of it
+  | state(LotId, Frozen<Replica>)       // the reply to that
 
 pub data Envelope { from: Address, to: Address, message: Message }
 

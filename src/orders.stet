@@ -17,7 +17,7 @@ pub type Quantity = Int where it >= 1
 // What a customer asks for, before anyone has read the lots.
 pub data Want { lot: LotId, boxes: Quantity }
 
-pub data Request { shade: Text, wants: List<Want> }
+pub data Request { shade: Text, wants: List<Want>, tries: TryNumber = 1 }
   where wants.size > 0, every i in 1..wants.size { wants[i - 1].lot < wants[i].lot }
 
 // The boxes that an order wants from one lot, and the version of that lot which it's based on.

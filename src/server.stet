@@ -93,8 +93,8 @@ pub fn Server.receive(edit self, from: Address, message: Message, edit outbox: O
   }
 
   match message {
-    :read(lot) => if @replicas.get(lot) is some(replica) {
-      outbox.send(from, :version(lot, replica.lot.version))
+    :read(lot, try_number) => if @replicas.get(lot) is some(replica) {
+      outbox.send(from, :version(lot, try_number, replica.lot.version))
     }
     :prepare(ticket) => @prepare(ticket, edit outbox)
     :settle(lot, id, verdict) => if not @would_skip_successor(lot, from) {
@@ -287,9 +287,9 @@ pub spec fn Server.may_send(self, envelope: Envelope, tickets: [Ticket]) -> Bool
       and given.is_copy_of(replica)
     :fetch(lot) =>
       envelope.to is :server(server) and @missing.has(lot) and @roster.has_link(lot, server, @id)
-    :version(lot, version) => @replicas.get(lot)?.lot.version == version
+    :version(lot, _, version) => @replicas.get(lot)?.lot.version == version
     :heard(epoch) => envelope.to is :keeper and epoch == @roster.epoch
-    :read(_) | :announce(_) => false
+    :read(_, _) | :announce(_) => false
   }
 }
 

@@ -87,9 +87,9 @@ test "a held order is sent again until its verdict comes, and then the next one 
 test "a read gives the committed version, and not a held order's" {
   var tail = server(1)
   _ = tail.replies(:prepare(ticket(0)))
-  expect tail.replies(:read(first_lot)) == [(:clerk(order), :version(first_lot, 0))]
+  expect tail.replies(:read(first_lot, 2)) == [(:clerk(order), :version(first_lot, 2, 0))]
   _ = tail.replies(:settle(first_lot, first_try, committed), from: node(2))
-  expect tail.replies(:read(first_lot)) == [(:clerk(order), :version(first_lot, 1))]
+  expect tail.replies(:read(first_lot, 2)) == [(:clerk(order), :version(first_lot, 2, 1))]
 }
 
 test "a verdict says which try it's on, and a late one doesn't settle the next try" {

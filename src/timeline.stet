@@ -31,8 +31,8 @@ fn node_name(plan: Plan, node: Address) -> Text {
 
 fn describe_message(plan: Plan, message: Message) -> Text {
   match message {
-    :read(lot) => "read {plan.lot_name(lot)}"
-    :version(lot, version) => "{plan.lot_name(lot)} is at version {version}"
+    :read(lot, _) => "read {plan.lot_name(lot)}"
+    :version(lot, _, version) => "{plan.lot_name(lot)} is at version {version}"
     :prepare(ticket) => {
       lot = plan.lot_name(ticket.line().lot)
       "check {plan.order_name(ticket.order.id)} on {lot}{report.constraints(plan, ticket.after)}"
