@@ -4,6 +4,7 @@ import system
 import ./audit
 import ./invent
 import ./network { Conditions, DropPercent, RepeatPercent }
+import ./orders { TryNumber }
 import ./plan { Plan }
 import ./report
 import ./simulator { Run }
@@ -20,6 +21,7 @@ data RunOptions {
   seed: Int = 1,              // decides what the network does
   drop: DropPercent = 10,     // the percentage of messages that are lost
   repeat: RepeatPercent = 5,  // the percentage of the others that arrive twice
+  tries: TryNumber = 1,       // how many tries an order gets, unless it gives its own
   trace: Bool,                // first print every message and failure
 }
 
@@ -50,7 +52,7 @@ fn main() -> u8 {
 fn run(file: cli.FileOrDash, options: RunOptions) -> u8 {
   bytes = io.reader_or_stdin(file.path()).read_all() catch e { return refuse("{e}") }
   text = bytes.utf8() else return refuse("the plan isn't UTF-8")
-  parsed = plan.parse(text.trim_prefix("\u{feff}")) catch mistake {
+  parsed = plan.parse(text.trim_prefix("\u{feff}"), options.tries) catch mistake {
     return refuse("line {mistake.line_number}: {mistake.message}")
   }
 

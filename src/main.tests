@@ -65,7 +65,83 @@ test "bad input exits with 2" with scenarios {
     scenarios.write_file("binary", [u8(0xff)])
     expect run_command("run binary") == refused("the plan isn't UTF-8")
     expect run_command("run showroom.plan --drop 100").exit_code == 2
+    for tries in ["0", "-1", "1000001", "many"] {
+      expect run_command("run showroom.plan --tries {tries}").exit_code == 2
+    }
   })
+}
+
+// Runs a plan on a network that loses and repeats nothing.
+fn expect_report(input: Str, stdout: Str, options: Str = "") {
+  with_tool(() => {
+    expect run_command("run - --drop 0 --repeat 0 {options}", input: input)
+      == CommandResult { stdout }
+  })
+}
+
+test "an order that's outdated at its second lot commits on its next try" with scenarios {
+  input = """
+    lot A ivory 10 on s1
+    lot B ivory 10 on s2
+    order bath ivory B:4 at 1000
+    order hall ivory A:3 B:2 confirmed 5000 tries 2
+    """
+  stdout = """
+    Failures
+      none
+
+    Outcomes
+      bath  committed
+      hall  committed  on try 2
+
+    One at a time
+      1.  bath  takes B:4
+      2.  hall  takes A:3 B:2 after bath
+
+    Final stock
+      A  ivory  7 boxes  version 1  on s1
+      B  ivory  4 boxes  version 2  on s2
+
+    Messages: 20 sent, 0 dropped, 0 repeated
+
+    """
+  expect_report(input, stdout)
+}
+
+test "--tries is for the orders that don't give their own, and retries only the outdated"
+    with scenarios {
+  input = """
+    lot A ivory 10 on s1
+    lot D slate 10 on s2
+    order bath ivory A:6 at 1000
+    order hall ivory A:5 confirmed 2000
+    order porch ivory A:1 confirmed 3000 tries 1
+    order stairs ivory D:1 at 4000
+    order den ivory A:4 confirmed 5000
+    """
+  stdout = """
+    Failures
+      none
+
+    Outcomes
+      bath    committed
+      hall    rejected   short: A has only 4 boxes, on try 2
+      porch   rejected   outdated: it read A at version 0, and found 1
+      stairs  rejected   wrong shade: D is slate
+      den     committed  on try 2
+
+    One at a time
+      1.  bath  takes A:6
+      2.  den   takes A:4 after bath
+
+    Final stock
+      A  ivory  0 boxes   version 2  on s1
+      D  slate  10 boxes  version 0  on s2
+
+    Messages: 28 sent, 0 dropped, 0 repeated
+
+    """
+  expect_report(input, stdout, "--tries 3")
 }
 
 // The nodes' rules never fail the audit, so this stands in for main, and spoils a run that's sound.
@@ -130,6 +206,24 @@ test "--trace shows an order going out, losing its server, and coming back" with
     (events, report) = traced.cut_text("\n\n")
     expect events.lines().filter(line => expected.has(line)) == expected
     expect report == run_command("run - --seed 3 --repeat 0", input: input).stdout
+  })
+}
+
+test "--trace gives the try's number from the second on" with scenarios {
+  input =
+    "lot A ivory 9 on s1 s2\norder x ivory A:1 at 100\norder y ivory A:2 confirmed 1000 tries 2"
+  with_tool(() => {
+    traced = run_command("run - --drop 0 --repeat 0 --trace", input: input).stdout
+    expect traced.lines().filter_map(line => line.cut_text(" ms  ").1).last_items(8) == [
+      "y's clerk -> s1: check y on A",
+      "s1 -> y's clerk: rejected",
+      "y's clerk -> s2: read A, on try 2",
+      "s2 -> y's clerk: A is at version 1, on try 2",
+      "y's clerk -> s1: check y on A, on try 2",
+      "s1 -> s2: check y on A after x, on try 2",
+      "s2 -> s1: commit y on A, on try 2",
+      "s1 -> y's clerk: committed, on try 2",
+    ]
   })
 }
 

@@ -1,9 +1,9 @@
 // A plan says what to simulate. Each of its lines is one of these, and # starts a comment:
 //
 //     lot NAME SHADE BOXES on SERVER...
-//     order NAME SHADE LOT:BOXES... [at MS] [confirmed MS]
+//     order NAME SHADE LOT:BOXES... [at MS] [confirmed MS] [tries N]
 //     fail SERVER at MS
-import ./orders { LotId, OrderId, Quantity, Request, Want }
+import ./orders { LotId, OrderId, Quantity, Request, TryNumber, Want }
 import ./roster { Chain, ServerId }
 import ./stock { Count, Lot }
 
@@ -37,8 +37,9 @@ pub fn Plan.server_name(self, id: ServerId) -> Text {
 
 pub data Mistake { line_number: Int, message: Text }
 
-pub fn parse(text: Str) -> Plan {
-  var parser = Parser {}
+// `default_tries` is for the orders that don't give their own.
+pub fn parse(text: Str, default_tries: TryNumber = 1) -> Plan {
+  var parser = Parser { default_tries }
 
   // `lines` doesn't split at a lone CR, which `words` would then take for a space.
   for index, line in text.replace("\r\n", "\n").replace("\r", "\n").lines() {
@@ -54,6 +55,7 @@ pub fn parse(text: Str) -> Plan {
 type Problem { message: Text }
 
 type Parser {
+  default_tries: TryNumber,
   plan: Plan = Plan {},
   lot_ids: Map<Text, LotId> = Map(),
   server_ids: Map<Text, ServerId> = Map(),
@@ -130,9 +132,17 @@ fn Parser.add_order(edit self, name: Str, shade: Str, words: [Str]) {
     }
   }
 
-  (opens, confirmed) = parse_order_times(words[want_count..])
+  rest = words[want_count..]
+  (times, tries) = if rest is [.., "tries", number] {
+    (rest[..rest.size - 2], parse_tries(number))
+  } else {
+    (rest, @default_tries)
+  }
+
+  (opens, confirmed) = parse_order_times(times)
+  request = Request { shade, wants, tries }
   @order_names.add(name)
-  @plan.orders.push(PlannedOrder { name, request: Request { shade, wants }, opens, confirmed })
+  @plan.orders.push(PlannedOrder { name, request, opens, confirmed })
 }
 
 fn Parser.parse_want(self, word: Str) -> Want {
@@ -171,6 +181,11 @@ fn parse_time(word: Str) -> Millis {
   fail Problem { message: "expected milliseconds from 0 to 10^15, and not {word}" }
 }
 
+fn parse_tries(word: Str) -> TryNumber {
+  if word.parse_digits(10) is some(number) and TryNumber.of(number) is some(tries) { return tries }
+  fail Problem { message: "expected a number of tries from 1 to 1000000, and not {word}" }
+}
+
 fn malformed_order() -> Problem {
-  Problem { message: "expected order NAME SHADE LOT:BOXES... [at MS] [confirmed MS]" }
+  Problem { message: "expected order NAME SHADE LOT:BOXES... [at MS] [confirmed MS] [tries N]" }
 }

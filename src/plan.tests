@@ -49,9 +49,21 @@ fn times(suffix: Str) -> (Int, Int) {
 }
 
 test times {
-  ""            => (0, 0)
-  "at 7"        => (7, 7)
-  "confirmed 7" => (0, 7)
+  ""             => (0, 0)
+  "at 7"         => (7, 7)
+  "confirmed 7"  => (0, 7)
+  "at 7 tries 2" => (7, 7)
+}
+
+// The order's tries, if the default is 3.
+fn tries(suffix: Str) -> Int {
+  parse("{two_lots}order hall ivory A:1 {suffix}", 3).orders[0].request.tries
+}
+
+test tries {
+  ""                               => 3
+  "tries 1"                        => 1
+  "at 7 confirmed 8 tries 1000000" => 1_000_000
 }
 
 // The message for a mistake in the last of these lines.
@@ -64,7 +76,7 @@ fn mistake(lines: Str) -> Text {
   "no mistake"
 }
 
-const order_form = "expected order NAME SHADE LOT:BOXES... [at MS] [confirmed MS]"
+const order_form = "expected order NAME SHADE LOT:BOXES... [at MS] [confirmed MS] [tries N]"
 
 test mistake {
   "tile A"                                => "expected lot, order or fail, and not tile"
@@ -83,6 +95,12 @@ test mistake {
   "order x ivory at 5"                    => order_form
   "order x ivory A:1 at"                  => order_form
   "order x ivory A:1 at 5 B:1"            => order_form
+  "order x ivory tries 2"                 => order_form
+  "order x ivory A:1 tries"               => order_form
+  "order x ivory A:1 tries 2 at 5"        => order_form
+  "order x ivory A:1 tries 2 tries 2"     => order_form
+  "order x ivory A:1 tries 0"             => "expected a number of tries from 1 to 1000000, and not 0"
+  "order x ivory A:1 tries 1000001"       => "expected a number of tries from 1 to 1000000, and not 1000001"
   "order x ivory C:1"                     => "no earlier line has a lot C"
   "order x ivory A:0"                     => "an order takes at least 1 box from each of its lots"
   "order x ivory A:1 B:1 A:2"             => "order x names lot A twice"

@@ -1,6 +1,6 @@
 // The text that's printed when a run has ended.
 import unicode
-import ./orders { LotId, Order, OrderId, Refusal }
+import ./orders { LotId, Order, OrderId, Refusal, TryNumber }
 import ./plan { Plan }
 import ./simulator { Run }
 
@@ -35,11 +35,17 @@ fn failure_rows(plan: Plan, run: Run) -> List<List<Text>> {
 fn outcome_rows(plan: Plan, run: Run) -> List<List<Text>> {
   run.outcomes.map(outcome => {
     name = plan.order_name(outcome.order.id)
+    number = outcome.order.try_number
     match outcome.verdict {
-      :committed(_) => [name, "committed"]
-      :rejected(lot, reason) => [name, "rejected", explain(plan, lot, reason)]
+      :committed(_) if number == 1 => [name, "committed"]
+      :committed(_) => [name, "committed", "on try {number}"]
+      :rejected(lot, reason) => [name, "rejected", explain(plan, lot, reason) + try_suffix(number)]
     }
   })
+}
+
+pub fn try_suffix(number: TryNumber) -> Text {
+  if number == 1 { "" } else { ", on try {number}" }
 }
 
 fn explain(plan: Plan, id: LotId, reason: Refusal) -> Text {

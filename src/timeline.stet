@@ -1,5 +1,6 @@
 // The lines that --trace prints, one for each event.
 import ./messages { Address, Envelope, Message }
+import ./orders { TryNumber }
 import ./plan { Plan }
 import ./report
 import ./simulator { Event }
@@ -18,7 +19,18 @@ pub fn describe(plan: Plan, time: Int, event: Event) -> Text {
 
 fn describe_envelope(plan: Plan, envelope: Envelope) -> Text {
   message = describe_message(plan, envelope.message)
+    + (try_of(envelope.message).map(number => report.try_suffix(number)) else "")
   "{node_name(plan, envelope.from)} -> {node_name(plan, envelope.to)}: {message}"
+}
+
+// Returns none for a message that isn't about an order.
+fn try_of(message: Message) -> TryNumber? {
+  match message {
+    :read(_, number) | :version(_, number, _) | :answer(number, _) => number
+    :prepare(ticket) => ticket.order.try_number
+    :settle(_, id, _) => id.number
+    :announce(_) | :heard(_) | :fetch(_) | :state(_, _) => none
+  }
 }
 
 fn node_name(plan: Plan, node: Address) -> Text {
