@@ -63,7 +63,7 @@ type Simulator {
   failures: List<Failure> = [],
   overdue: Map<Size, Int> = Map(),  // How many failures have been put off, in each seat.
   agenda: Agenda = Agenda {},
-  timers: Set<Address> = Set(),  // The nodes that have a retry on the agenda.
+  timers: Map<Address, Int> = Map(),  // When each node's next retry is due.
 }
 
 // Returns the messages that the task made a node send.
@@ -74,9 +74,17 @@ fn Simulator.perform(edit self, task: Task, plan: Plan, watch: fn(Int, Event)) -
     :deliver(envelope) => {
       is_down = envelope.to is :server(id) and not @cluster.is_running(id)
       watch(@agenda.now, if is_down { :undeliverable(envelope) } else { :delivered(envelope) })
-      @cluster.deliver(envelope)
+      replies = @cluster.deliver(envelope)
+
+      // Only a new try follows an answer. The old try's timer would repeat its reads too soon.
+      if envelope.message is :answer(_, _) and not replies.is_empty() {
+        _ = @timers.swap_remove(envelope.to)
+      }
+
+      replies
     }
     :retry(node) => {
+      if @timers.get(node) != @agenda.now { return [] }  // This timer was stopped.
       _ = @timers.swap_remove(node)
       @cluster.retry(node)
     }
@@ -122,7 +130,7 @@ fn Simulator.send(edit self, envelope: Envelope, watch: fn(Int, Event)) {
 
 fn Simulator.start_timer(edit self, node: Address) {
   if @timers.has(node) { return }
-  @timers.add(node)
+  @timers[node] = @agenda.now + retry_ms
   @agenda.add(retry_ms, :retry(node))
 }
 

@@ -128,3 +128,25 @@ test "each message that the network carries arrives, and so does each repeat" (s
 
   expect dropped == traffic.dropped and arrived == traffic.sent - dropped + traffic.repeated
 }
+
+test "with nothing lost, a new try reads each lot once, whenever it starts" {
+  orders = "order x ivory A:1\norder y ivory A:1 B:1 confirmed {each(130..230)} tries 2"
+  var reads = 0
+  _ = run(plan.parse(lots + orders), Conditions { seed: 1, drop: 0, repeat: 0 }, (_, event) => {
+    if event is :delivered(envelope) and envelope.message is :read(_, 2) { reads += 1 }
+  })
+
+  expect reads == 2
+}
+
+test "20 orders that name the same lots, with 20 tries each, all commit" (seed: Int) {
+  var text = "lot D ivory 20 on s1 s4\nlot E ivory 40 on s4 s2 s3\n", rng = random.new(seed)
+  for id in 0..20 {
+    text.add("order o{id} ivory D:1 E:2 tries 20\n")
+    text.add("fail s{rng.between(1, 4)} at {rng.below(10_000)}\n")
+  }
+
+  ended = run_text(text, seed, drop: rng.between(0, 50))
+  expect ended.verdicts().all(verdict => verdict is :committed(_))
+  expect ended.boxes()[3..] == [[0, 0], [0, 0, 0]]
+}
