@@ -1,5 +1,5 @@
 // The rule for taking boxes from one lot.
-import ./orders { Line, Refusal, Version }
+import ./orders { Line, LotId, Quantity, Refusal, Version }
 
 pub type Lot { pub readonly shade: Text, pub readonly boxes: Int, pub readonly version: Version }
   // No count falls below zero.
@@ -8,6 +8,11 @@ pub type Lot { pub readonly shade: Text, pub readonly boxes: Int, pub readonly v
 Lot is Equal
 
 pub type Count = Int where it >= 0
+
+// What a clerk is told of a lot.
+pub data Reading { lot: LotId, boxes: Count, version: Version }
+
+pub fn Reading.line(self, boxes: Quantity) -> Line { Line { lot: @lot, boxes, version: @version } }
 
 pub fn Lot.new(shade: Str, boxes: Count) -> Lot { Lot { shade, boxes, version: 0 } }
 
