@@ -5,7 +5,7 @@ import ./audit
 import ./clerk { Outcome }
 import ./cluster { Cluster }
 import ./messages { Address, Envelope }
-import ./orders { LotId, OrderId, Refusal, Request, Ticket, TryId, Verdict, Want }
+import ./orders { LotId, Order, OrderId, Refusal, Request, Ticket, TryId, Verdict, Want }
 import ./roster { Chain, ServerId }
 import ./stock { Lot }
 
@@ -61,7 +61,17 @@ fn World.new(take rng: random.Rng) -> World {
 fn World.random_request(edit self) -> Request {
   lots = @rng.sample(List.filled_by(@opening.size, lot => lot), @rng.between(1, @opening.size))
   wants = lots.sorted().map(lot => Want { lot: LotId(lot), boxes: @rng.between(1, 8) })
-  Request { shade: random_shade(edit @rng), wants }
+  Request { shade: random_shade(edit @rng), demand: :named(wants) }
+}
+
+fn wants_of(request: Request) -> List<Want> {
+  :named(wants) = request.demand else panic("these orders name their lots")
+  wants
+}
+
+fn order_of(outcome: Outcome) -> Order {
+  :decided(order, _) = outcome else panic("the order wasn't placed")
+  order
 }
 
 fn World.nodes(self) -> List<Address> {
@@ -99,7 +109,7 @@ fn World.send(edit self, envelopes: [Envelope]) {
 
 // The one fixed order is by lot, and then by rank. This works it out without any node's roster.
 fn World.lots_of(self, order: OrderId) -> List<LotId> {
-  @requests[Int(order)].wants.map(want => want.lot).sorted()
+  wants_of(@requests[Int(order)]).map(want => want.lot).sorted()
 }
 
 fn World.rank(self, node: Address, lot: LotId) -> Int? {
@@ -244,7 +254,9 @@ fn World.swap_server_of(edit self, lot: LotId) {
 fn World.open(edit self) {
   request = @random_request()
   earlier = List.filled_by(@requests.size, id => OrderId(id))
-  @commits_known.push(earlier.filter(id => @cluster.outcome(id)?.verdict is some(:committed(_))))
+  @commits_known.push(
+    earlier.filter(id => @cluster.outcome(id) is some(:decided(_, :committed(_))))
+  )
   @requests.push(request)
   @send(@cluster.open(OrderId(@requests.size - 1), request))
 }
@@ -282,11 +294,11 @@ fn World.histories(self, outcomes: [Outcome], sequence: [OrderId]) -> List<List<
   var histories = @opening.map(lot => List.filled(1, lot.boxes))
   for id in sequence {
     request = @requests[Int(id)]
-    for index, want in request.wants {
+    for index, want in wants_of(request) {
       expect request.shade == @opening[Int(want.lot)].shade
       edit history = histories[Int(want.lot)]
       version = history.size - 1
-      expect outcomes[Int(id)].order.lines[index].version == version
+      expect order_of(outcomes[Int(id)]).lines[index].version == version
       expect history[version] >= want.boxes
       history.push(history[version] - want.boxes)
     }
@@ -300,17 +312,17 @@ fn expect_exact_constraints(outcomes: [Outcome], sequence: [OrderId]) {
   var last_takers = Map<LotId, OrderId>()
   for id in sequence {
     outcome = outcomes[Int(id)]
-    expected = Set.of(outcome.order.lines.filter_map(line => last_takers.get(line.lot)))
-    expect outcome.verdict is :committed(after) and after.sorted() == expected.keys().sorted()
-    for line in outcome.order.lines { last_takers[line.lot] = id }
+    expected = Set.of(order_of(outcome).lines.filter_map(line => last_takers.get(line.lot)))
+    expect outcome is :decided(_, :committed(after)) and after.sorted() == expected.keys().sorted()
+    for line in order_of(outcome).lines { last_takers[line.lot] = id }
   }
 }
 
 // An order's reads include every commit that was answered before it opened.
 fn World.expect_fresh_reads(self, outcomes: [Outcome]) {
   for id, outcome in outcomes {
-    known = @commits_known[id].flat_map(earlier => outcomes[Int(earlier)].order.lines)
-    for line in outcome.order.lines {
+    known = @commits_known[id].flat_map(earlier => order_of(outcomes[Int(earlier)]).lines)
+    for line in order_of(outcome).lines {
       expect known.all(taken => taken.lot != line.lot or taken.version < line.version)
     }
   }
@@ -323,8 +335,8 @@ fn World.expect_rules_held(self) {
 
   copies = List.filled_by(@opening.size, lot => @cluster.copies(LotId(lot)))
   sequence = audit.one_at_a_time(@opening, outcomes, copies).map(order => order.id)
-  committed = outcomes.filter(outcome => outcome.verdict is :committed(_))
-  expect sequence.sorted() == committed.map(outcome => outcome.order.id)
+  committed = outcomes.filter(outcome => outcome is :decided(_, :committed(_)))
+  expect sequence.sorted() == committed.map(outcome => order_of(outcome).id)
 
   expect_exact_constraints(outcomes, sequence)
   @expect_fresh_reads(outcomes)
@@ -339,14 +351,14 @@ fn World.expect_rules_held(self) {
   }
 
   for outcome in outcomes {
-    :rejected(lot, reason) = outcome.verdict else continue
+    :decided(_, :rejected(lot, reason)) = outcome else continue
     line =
-      outcome.order.lines.first_where(each => each.lot == lot) else panic("not the order's lot")
+      order_of(outcome).lines.first_where(each => each.lot == lot) else panic("not the order's lot")
     history = histories[Int(lot)]
     expect match reason {
       :outdated(read, current) => line.version == read < current < history.size
       :short(has) => history[line.version] == has < line.boxes
-      :wrong_shade => @requests[Int(outcome.order.id)].shade != @opening[Int(lot)].shade
+      :wrong_shade => @requests[Int(order_of(outcome).id)].shade != @opening[Int(lot)].shade
     }
   }
 }

@@ -14,7 +14,10 @@ pub type Violation =
 // their replicas has in `copies`.
 pub fn one_at_a_time(opening: [Lot], outcomes: [Outcome], copies: [List<Lot>]) -> List<Order> {
   require copies.size == opening.size
-  require every id, outcome in outcomes { Int(outcome.order.id) == id }
+  require every id, outcome in outcomes {
+    if outcome is :decided(order, _) { Int(order.id) == id }
+  }
+
   claim if succeeds { lists_each_commit_once(outcomes, result) }
 
   claim if succeeds {
@@ -52,12 +55,10 @@ pub fn one_at_a_time(opening: [Lot], outcomes: [Outcome], copies: [List<Lot>]) -
 pub spec fn lists_each_commit_once(outcomes: [Outcome], sequence: [Order]) -> Bool {
   sequence.all_distinct(order => order.id)
     and (every outcome in outcomes {
-      if outcome.verdict is :committed(_) { sequence.has(outcome.order) }
+      if outcome is :decided(order, :committed(_)) { sequence.has(order) }
     })
     and every order in sequence {
-      outcomes.get(Int(order.id)) is some(outcome)
-        and outcome.order == order
-        and outcome.verdict is :committed(_)
+      outcomes.get(Int(order.id)) is some(:decided(placed, :committed(_))) and placed == order
     }
 }
 
@@ -104,19 +105,22 @@ pub spec fn boxes_in(lines: [Line], lot: Int) -> Int {
 
 // This goes only by the constraints that the orders gathered, and not by the simulator's clock.
 fn follow_constraints(outcomes: [Outcome]) -> List<Order> {
-  proved require every id, outcome in outcomes { Int(outcome.order.id) == id }
+  proved require every id, outcome in outcomes {
+    if outcome is :decided(order, _) { Int(order.id) == id }
+  }
+
   claim if succeeds { lists_each_commit_once(outcomes, result) }
 
-  earlier = outcomes.map(outcome => match outcome.verdict {
-    :committed(after) => after.map(id => Int(id))
-    :rejected(_, _) => []
+  earlier = outcomes.map(outcome => match outcome {
+    :decided(_, :committed(after)) => after.map(id => Int(id))
+    :decided(_, :rejected(_, _)) | :unplaced(_, _) => []
   })
 
   sorted = graph.Graph.of_lists(earlier).reverse_toposort() catch _ { fail Violation.cycle }
 
   // The sort has every order, and no more items than there are orders, so it has none twice.
   proof pigeonhole(range_list(0, outcomes.size), n => n, sorted.map(id => Int(id)))
-  sorted.filter(id => outcomes[id].verdict is :committed(_)).map(id => outcomes[id].order)
+  sorted.filter_map(id => copy outcomes[id].commit())
 }
 
 // Fills each order whole, by itself. It has to find its lots just as it read them.

@@ -3,7 +3,7 @@ import ./orders { Quantity, Verdict, Version }
 // Each of these orders wants boxes from the only lot, which starts with 10.
 fn outcome(id: Int, boxes: Quantity, version: Version, take verdict: Verdict) -> Outcome {
   lines: List<Line> = [Line { lot: LotId(0), boxes, version }]
-  Outcome { order: Order { id: OrderId(id), shade: "ivory", lines }, verdict }
+  :decided(Order { id: OrderId(id), shade: "ivory", lines }, verdict)
 }
 
 fn after(ids: [Int]) -> Verdict { :committed(ids.map(id => OrderId(id))) }
@@ -27,6 +27,7 @@ test "the sequence follows the constraints, and leaves out rejected orders" {
     outcome(0, 3, 1, after([2])),
     outcome(1, 9, 0, :rejected(LotId(0), :outdated(0, 1))),
     outcome(2, 4, 0, after([])),
+    :unplaced(1, 3),
   ]
   expect sequence_of(outcomes, [lot_without([4, 3]), lot_without([4, 3])]) == [2, 0]
 }

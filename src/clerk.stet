@@ -1,14 +1,27 @@
-// The rules that an order's clerk follows. It reads the order's lots, hands the order to the first
-// server of its chain, and waits for the answer. If that's outdated and the order has tries left,
-// it starts again.
+// The rules that an order's clerk follows. It reads the lots, chooses among them if the order names
+// none, hands the order to the first server of its chain, and waits for the answer. If that's
+// outdated and the order has tries left, it starts again.
+import ./choice { Choice }
 import ./messages { Envelope, Message, Outbox }
-import ./orders { Line, LotId, Order, OrderId, Request, Ticket, TryNumber, Verdict, Version }
+import ./orders { LotId, Order, OrderId, Request, Ticket, TryNumber, Verdict }
 import ./roster { Roster }
+import ./stock { Count, Reading }
 
-// The order as it was placed on its last try, and what became of it.
-pub data Outcome { order: Order, verdict: Verdict }
+// How an order's last try ended.
+pub type Outcome =
+  | decided(Order, Verdict)
+  | unplaced(TryNumber, has: Count)  // The lots of its shade had too few boxes between them.
 
-type Stage = reading(Map<LotId, Version>) | placed(Ticket) | answered(Outcome)
+pub fn Outcome.verdict(self) -> read Verdict? {
+  if self is :decided(_, verdict) { verdict } else { none }
+}
+
+// Returns the order as it was placed, if it committed.
+pub fn Outcome.commit(self) -> read Order? {
+  if self is :decided(order, :committed(_)) { order } else { none }
+}
+
+type Stage = reading(Map<LotId, Reading>) | placed(Ticket) | answered(Outcome)
 
 pub type Clerk {
   id: OrderId,
@@ -28,14 +41,18 @@ pub type Clerk {
       and ticket.step == 0
       and ticket.after.is_empty()
   }
-  claim if @stage is :answered(outcome) {
-    outcome.order.id == @id
-      and outcome.order.try_number == @try_number
-      and outcome.order.is_for(@request)
+  claim if @stage is :answered(:decided(order, _)) {
+    order.id == @id and order.try_number == @try_number and order.is_for(@request)
+  }
+  claim if @stage is :answered(:unplaced(number, has)) {
+    number == @try_number and @request.demand is :by_shade(boxes, _) and has < boxes
   }
   // An order ends as outdated only on its last try.
-  claim if @stage is :answered(outcome) and outcome.verdict is :rejected(_, :outdated(_, _)) {
+  claim if @stage is :answered(:decided(_, :rejected(_, :outdated(_, _)))) {
     @try_number == @request.tries
+  }
+  claim if @stage is :reading(readings) {
+    every lot, reading in readings { reading.lot == lot }
   }
   // Nobody tells an answered clerk of new rosters, so it mustn't keep an old one in memory.
   claim (@roster is none) == (@stage is :answered(_))
@@ -53,19 +70,27 @@ pub type Clerk {
 
 pub spec fn Clerk.order(self) -> Order? {
   match @stage {
-    :reading(_) => none
+    :reading(_) | :answered(:unplaced(_, _)) => none
     :placed(ticket) => ticket.order.value
-    :answered(outcome) => outcome.order
+    :answered(:decided(order, _)) => order
   }
 }
 
-// Whether the clerk has placed its order on these versions, or else is right to keep waiting.
-pub spec fn Clerk.goes_on_from(self, versions: SpecMap<LotId, Version>) -> Bool {
+// Whether the clerk has placed its order on these readings, or has found too few boxes in them, or
+// else is right to keep waiting.
+pub spec fn Clerk.goes_on_from(self, readings: SpecMap<LotId, Reading>) -> Bool {
   match @stage {
     :reading(known) =>
-      SpecMap.of(known) == versions and (not @is_confirmed or known.size < @request.wants.size)
-    :placed(ticket) => every line in ticket.order.lines { versions.get(line.lot) == line.version }
-    :answered(_) => false
+      SpecMap.of(known) == readings and (not @is_confirmed or known.size < @request.lots().size)
+    :placed(ticket) => (every lot in @request.lots() { readings.has(lot) })
+      and every line in ticket.order.lines {
+        readings.get(line.lot) is some(reading)
+          and line.version == reading.version
+          and (@request.demand is :named(_) or line.boxes <= reading.boxes)
+      }
+    :answered(:unplaced(_, has)) => (every lot in @request.lots() { readings.has(lot) })
+      and has == @request.lots().sum(lot => readings.get(lot)?.boxes else 0)
+    :answered(:decided(_, _)) => false
   }
 }
 
@@ -79,7 +104,7 @@ pub spec fn Clerk.verdict_in(self, message: Message) -> Verdict? {
 pub spec fn Clerk.may_send(self, envelope: Envelope) -> Bool {
   match (envelope.to, envelope.message) {
     (:server(server), :read(lot, number)) => number == @try_number
-      and @request.wants.any(want => want.lot == lot)
+      and @request.lots().has(lot)
       and @roster is some(known)
       and known.ends_at(lot, server)
     (:server(server), :prepare(ticket)) => @stage == :placed(ticket)
@@ -109,8 +134,12 @@ pub fn Clerk.outcome(self) -> read Outcome? {
 
 // The customer says to go ahead. By now, what the clerk has read may be outdated.
 pub fn Clerk.confirm(edit self, edit outbox: Outbox) {
-  claim @outcome() == (old self).outcome()
-  claim if old @stage is :reading(versions) { @goes_on_from(SpecMap.of(versions)) }
+  claim if old @stage is :reading(readings) {
+    @goes_on_from(SpecMap.of(readings))
+  } else {
+    @stage == old @stage
+  }
+
   claim @is_confirmed
   claim every envelope in outbox.since(old outbox) { @may_send(envelope) }
 
@@ -127,24 +156,24 @@ pub fn Clerk.receive(edit self, message: Message, edit outbox: Outbox) {
   // keeps nothing that was read, and asks for every lot at once.
   claim @try_number == old @try_number + if tries_again { 1 } else { 0 }
   claim if tries_again {
-    @stage is :reading(versions) and versions.is_empty() and every want in @request.wants {
-      any envelope in outbox.since(old outbox) { envelope.message == :read(want.lot, @try_number) }
+    @stage is :reading(readings) and readings.is_empty() and every lot in @request.lots() {
+      any envelope in outbox.since(old outbox) { envelope.message == :read(lot, @try_number) }
     }
   }
 
   // Otherwise the outcome is the first answer that comes back for this try.
   claim if answer is some(verdict) and not tries_again {
-    @outcome()?.verdict == verdict
-  } else {
-    @outcome() == (old self).outcome()
+    @stage is :answered(:decided(_, given)) and given == verdict
   }
 
-  // A try is based on the first version of each lot that comes in reply to its own reads.
-  claim if old @stage is :reading(versions) {
-    if message is :version(lot, number, version)
+  claim if answer is none and old @stage is not :reading(_) { @stage == old @stage }
+
+  // A try is based on the first reading of each lot that comes in reply to its own reads.
+  claim if old @stage is :reading(readings) {
+    if message is :reading(reading, number)
         and number == @try_number
-        and not versions.has(lot) {
-      @goes_on_from(SpecMap.of(versions).with_entry(lot, version))
+        and not readings.has(reading.lot) {
+      @goes_on_from(SpecMap.of(readings).with_entry(reading.lot, reading))
     } else {
       @stage == old @stage
     }
@@ -161,9 +190,9 @@ pub fn Clerk.receive(edit self, message: Message, edit outbox: Outbox) {
 
   match message {
     // A late reply to an earlier try could be stale, or end a try that it isn't about.
-    :version(_, number, _) | :answer(number, _) if number != @try_number => {}
-    :version(lot, _, version) => if edit @stage is :reading(versions) and not versions.has(lot) {
-      versions[lot] = version
+    :reading(_, number) | :answer(number, _) if number != @try_number => {}
+    :reading(reading, _) => if edit @stage is :reading(readings) and not readings.has(reading.lot) {
+      readings[reading.lot] = reading
       @place_if_ready(edit outbox)
     }
     :answer(_, verdict) => if @stage is :placed(ticket) {
@@ -172,8 +201,7 @@ pub fn Clerk.receive(edit self, message: Message, edit outbox: Outbox) {
         @stage = :reading(Map())
         @retry(edit outbox)
       } else {
-        @stage = :answered(Outcome { order: copy ticket.order.value, verdict })
-        @roster = none
+        @finish(:decided(copy ticket.order.value, verdict))
       }
     }
     :announce(announced) => {
@@ -190,10 +218,9 @@ pub fn Clerk.retry(self, edit outbox: Outbox) {
   claim outbox.follows(old outbox)
   claim every envelope in outbox.since(old outbox) { @may_send(envelope) }
   claim match @stage {
-    :reading(versions) => every want in @request.wants {
-      versions.has(want.lot) or any envelope in outbox.since(old outbox) {
-        envelope.message == :read(want.lot, @try_number)
-      }
+    :reading(readings) => every lot in @request.lots() {
+      readings.has(lot)
+        or any envelope in outbox.since(old outbox) { envelope.message == :read(lot, @try_number) }
     }
     :placed(ticket) => any envelope in outbox.since(old outbox) {
       envelope.message == :prepare(ticket)
@@ -203,9 +230,10 @@ pub fn Clerk.retry(self, edit outbox: Outbox) {
 
   known = @roster else return
   match @stage {
-    :reading(versions) => for want in @request.wants {
-      if not versions.has(want.lot) {
-        outbox.send(:server(known.tail(want.lot)), :read(want.lot, @try_number))
+    :reading(readings) => for index in 0..@request.lot_count() {
+      lot = @request.lot(index)
+      if not readings.has(lot) {
+        outbox.send(:server(known.tail(lot)), :read(lot, @try_number))
       }
     }
     :placed(ticket) => outbox.send(:server(known.head(ticket.line().lot)), :prepare(ticket))
@@ -214,16 +242,28 @@ pub fn Clerk.retry(self, edit outbox: Outbox) {
 }
 
 fn Clerk.place_if_ready(edit self, edit outbox: Outbox) {
-  :reading(versions) = @stage else return
-  if not @is_confirmed or versions.size < @request.wants.size { return }
+  :reading(readings) = @stage else return
+  if not @is_confirmed or readings.size < @request.lot_count() { return }
 
-  lines = @request.wants.map(want => Line {
-    lot: want.lot,
-    boxes: want.boxes,
-    version: versions[want.lot],
-  })
+  match lines_for(@request, readings) {
+    :enough(lines) => {
+      order = Order { id: @id, try_number: @try_number, shade: @request.shade, lines }
+      @stage = :placed(Ticket.new(order))
+      @retry(edit outbox)
+    }
+    :short(has) => @finish(:unplaced(@try_number, has))
+  }
+}
 
-  order = Order { id: @id, try_number: @try_number, shade: @request.shade, lines }
-  @stage = :placed(Ticket.new(order))
-  @retry(edit outbox)
+// Lots that an order names are left for their servers to refuse, whatever their counts.
+fn lines_for(request: Request, readings: Map<LotId, Reading>) -> Choice {
+  match request.demand {
+    :named(wants) => :enough(wants.map(want => readings[want.lot].line(want.boxes)))
+    :by_shade(boxes, lots) => choice.choose(lots.value.map(lot => readings[lot]), boxes)
+  }
+}
+
+fn Clerk.finish(edit self, take outcome: Outcome) {
+  @stage = :answered(outcome)
+  @roster = none
 }

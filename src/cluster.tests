@@ -11,7 +11,8 @@ fn three_lots() -> Cluster {
 }
 
 fn ivory(wants: [(Int, Quantity)]) -> Request {
-  Request { shade: "ivory", wants: wants.map(((lot, boxes)) => Want { lot: LotId(lot), boxes }) }
+  named = wants.map(((lot, boxes)) => Want { lot: LotId(lot), boxes })
+  Request { shade: "ivory", demand: :named(named) }
 }
 
 // Delivers these messages and all that follow from them, in order, and returns them all.
@@ -32,7 +33,7 @@ fn Cluster.place(edit self, id: Int) -> Verdict? {
   @verdict(id)
 }
 
-fn Cluster.verdict(self, id: Int) -> Verdict? { @outcome(OrderId(id))?.verdict }
+fn Cluster.verdict(self, id: Int) -> Verdict? { (try @outcome(OrderId(id))).verdict() }
 
 fn Cluster.boxes(self) -> List<List<Int>> {
   List.filled_by(3, lot => @copies(LotId(lot)).map(each => each.boxes))

@@ -1,6 +1,7 @@
 // These tests run the real main on a simulated machine.
 import server/scenarios { CommandResult, run_command }
-import ./orders { LotId, OrderId }
+import ./clerk { Outcome }
+import ./orders { LotId, OrderId, Verdict }
 
 const showroom: [u8] = embed "../examples/showroom.plan"
 
@@ -157,12 +158,16 @@ fn main_with_bug(bug: Bug) -> u8 {
   match bug {
     :half_taken => ended.copies[0] = List.filled(2, parsed.lots[0].opening)
     :tail_behind => ended.copies[1][1] = parsed.lots[1].opening
-    :rejected_but_taken => ended.outcomes[1].verdict = :rejected(LotId(1), :wrong_shade)
-    :first_is_lost => ended.outcomes[0].verdict = :rejected(LotId(1), :wrong_shade)
-    :each_comes_first => ended.outcomes[0].verdict = :committed([OrderId(1)])
+    :rejected_but_taken => overrule(edit ended.outcomes[1], :rejected(LotId(1), :wrong_shade))
+    :first_is_lost => overrule(edit ended.outcomes[0], :rejected(LotId(1), :wrong_shade))
+    :each_comes_first => overrule(edit ended.outcomes[0], :committed([OrderId(1)]))
   }
 
   conclude(parsed, ended)
+}
+
+fn overrule(edit outcome: Outcome, take wrong: Verdict) {
+  if edit outcome is :decided(_, verdict) { verdict = wrong }
 }
 
 table Bug            | violation: Str {

@@ -1,21 +1,22 @@
 // What the nodes say to each other. Any message may be dropped, repeated or overtaken.
-import ./orders { LotId, OrderId, Ticket, TryId, TryNumber, Verdict, Version }
+import ./orders { LotId, OrderId, Ticket, TryId, TryNumber, Verdict }
 import ./replica { Replica }
 import ./roster { Roster, ServerId }
+import ./stock { Reading }
 
 // Each order has a clerk of its own, so no node sees every order.
 pub type Address = server(ServerId) | clerk(OrderId) | keeper
 
 pub type Message =
-  | read(LotId, TryNumber)              // from a clerk to a lot's tail
-  | version(LotId, TryNumber, Version)  // the reply to that
-  | prepare(Ticket)                     // an order on its way out
-  | settle(LotId, TryId, Verdict)       // its verdict on the way back
-  | answer(TryNumber, Verdict)          // the last step back, to the clerk
-  | announce(Frozen<Roster>)            // from the keeper, after a replacement
-  | heard(epoch: Size)                  // the reply to that
-  | fetch(LotId)                        // from a replacement to the server ahead of it
-  | state(LotId, Frozen<Replica>)       // the reply to that
+  | read(LotId, TryNumber)         // from a clerk to a lot's tail
+  | reading(Reading, TryNumber)    // the reply to that
+  | prepare(Ticket)                // an order on its way out
+  | settle(LotId, TryId, Verdict)  // its verdict on the way back
+  | answer(TryNumber, Verdict)     // the last step back, to the clerk
+  | announce(Frozen<Roster>)       // from the keeper, after a replacement
+  | heard(epoch: Size)             // the reply to that
+  | fetch(LotId)                   // from a replacement to the server ahead of it
+  | state(LotId, Frozen<Replica>)  // the reply to that
 
 pub data Envelope { from: Address, to: Address, message: Message }
 

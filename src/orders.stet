@@ -17,8 +17,38 @@ pub type Quantity = Int where it >= 1
 // What a customer asks for, before anyone has read the lots.
 pub data Want { lot: LotId, boxes: Quantity }
 
-pub data Request { shade: Text, wants: List<Want>, tries: TryNumber = 1 }
-  where wants.size > 0, every i in 1..wants.size { wants[i - 1].lot < wants[i].lot }
+pub type Wants = List<Want> where it.size > 0, every i in 1..it.size { it[i - 1].lot < it[i].lot }
+
+// The orders for one shade share its list of lots, which may be long, or empty.
+pub type Demand = named(Wants) | by_shade(boxes: Quantity, lots: Frozen<List<LotId>>)
+
+pub data Request { shade: Text, demand: Demand, tries: TryNumber = 1 }
+
+// The lots that each try reads.
+pub spec fn Request.lots(self) -> [LotId] {
+  match @demand {
+    :named(wants) => wants.map(want => want.lot)
+    :by_shade(_, lots) => lots.value
+  }
+}
+
+pub fn Request.lot_count(self) -> Size {
+  claim result == @lots().size
+
+  match @demand {
+    :named(wants) => wants.size
+    :by_shade(_, lots) => lots.value.size
+  }
+}
+
+pub fn Request.lot(self, index: Size) -> LotId {
+  claim @lots().get(index) == result
+
+  match @demand {
+    :named(wants) => wants[index].lot
+    :by_shade(_, lots) => lots.value[index]
+  }
+}
 
 // The boxes that an order wants from one lot, and the version of that lot which it's based on.
 pub data Line { lot: LotId, boxes: Quantity, version: Version }
@@ -29,8 +59,12 @@ pub data Order { id: OrderId, try_number: TryNumber = 1, shade: Text, lines: Lis
   where lines.size > 0, every i in 1..lines.size { lines[i - 1].lot < lines[i].lot }
 
 pub spec fn Order.is_for(self, request: Request) -> Bool {
-  @shade == request.shade and @lines.size == request.wants.size and every i, line in @lines {
-    request.wants.get(i) is some(want) and line.lot == want.lot and line.boxes == want.boxes
+  @shade == request.shade and match request.demand {
+    :named(wants) => @lines.size == wants.size and every i, line in @lines {
+      wants.get(i) is some(want) and line.lot == want.lot and line.boxes == want.boxes
+    }
+    :by_shade(boxes, lots) => @lines.sum(line => line.boxes) == boxes
+      and every line in @lines { lots.value.has(line.lot) }
   }
 }
 

@@ -140,7 +140,7 @@ fn Parser.add_order(edit self, name: Str, shade: Str, words: [Str]) {
   }
 
   (opens, confirmed) = parse_order_times(times)
-  request = Request { shade, wants, tries }
+  request = Request { shade, demand: :named(wants), tries }
   @order_names.add(name)
   @plan.orders.push(PlannedOrder { name, request, opens, confirmed })
 }

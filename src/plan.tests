@@ -14,7 +14,7 @@ test "a plan's lots, servers and orders are numbered as they first appear" {
 
   // However the order lists its lots, it visits them in the plan's order.
   wants: List<Want> = [Want { lot: LotId(0), boxes: 3 }, Want { lot: LotId(1), boxes: 2 }]
-  request = Request { shade: "ivory", wants }
+  request = Request { shade: "ivory", demand: :named(wants) }
   expect plan.orders == [PlannedOrder { name: "hall", request, opens: 5, confirmed: 9 }]
 }
 

@@ -33,13 +33,20 @@ fn failure_rows(plan: Plan, run: Run) -> List<List<Text>> {
 }
 
 fn outcome_rows(plan: Plan, run: Run) -> List<List<Text>> {
-  run.outcomes.map(outcome => {
-    name = plan.order_name(outcome.order.id)
-    number = outcome.order.try_number
-    match outcome.verdict {
-      :committed(_) if number == 1 => [name, "committed"]
-      :committed(_) => [name, "committed", "on try {number}"]
-      :rejected(lot, reason) => [name, "rejected", explain(plan, lot, reason) + try_suffix(number)]
+  List.filled_by(run.outcomes.size, index => {
+    planned = plan.orders[index]
+    match run.outcomes[index] {
+      :decided(order, :committed(_)) if order.try_number == 1 => [planned.name, "committed"]
+      :decided(order, :committed(_)) => [planned.name, "committed", "on try {order.try_number}"]
+      :decided(order, :rejected(lot, reason)) => [
+        planned.name,
+        "rejected",
+        explain(plan, lot, reason) + try_suffix(order.try_number),
+      ]
+      :unplaced(try_number, has) => {
+        reason = "short: the {planned.request.shade} lots have only {has.with_noun("box", "boxes")}"
+        [planned.name, "rejected", reason + try_suffix(try_number)]
+      }
     }
   })
 }
@@ -65,8 +72,8 @@ fn sequence_rows(plan: Plan, run: Run, sequence: [Order]) -> List<List<Text>> {
   List.filled_by(sequence.size, index => {
     order = sequence[index]
     lines = order.lines.map(line => "{plan.lot_name(line.lot)}:{line.boxes}").join(" ")
-    :committed(after) =
-      run.outcomes[Int(order.id)].verdict else panic("the sequence has only commits")
+    :decided(_, :committed(after)) =
+      run.outcomes[Int(order.id)] else panic("the sequence has only commits")
     ["{index + 1}.", plan.order_name(order.id), "takes {lines}{constraints(plan, after)}"]
   })
 }

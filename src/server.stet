@@ -7,6 +7,7 @@ import ./messages { Address, Envelope, Message, Outbox }
 import ./orders { LotId, Ticket, TryId, Verdict }
 import ./replica { Replica }
 import ./roster { Roster, ServerId }
+import ./stock { Reading }
 
 pub type Server {
   pub readonly id: ServerId,
@@ -94,7 +95,8 @@ pub fn Server.receive(edit self, from: Address, message: Message, edit outbox: O
 
   match message {
     :read(lot, try_number) => if @replicas.get(lot) is some(replica) {
-      outbox.send(from, :version(lot, try_number, replica.lot.version))
+      reading = Reading { lot, boxes: replica.lot.boxes, version: replica.lot.version }
+      outbox.send(from, :reading(reading, try_number))
     }
     :prepare(ticket) => @prepare(ticket, edit outbox)
     :settle(lot, id, verdict) => if not @would_skip_successor(lot, from) {
@@ -287,7 +289,9 @@ pub spec fn Server.may_send(self, envelope: Envelope, tickets: [Ticket]) -> Bool
       and given.is_copy_of(replica)
     :fetch(lot) =>
       envelope.to is :server(server) and @missing.has(lot) and @roster.has_link(lot, server, @id)
-    :version(lot, _, version) => @replicas.get(lot)?.lot.version == version
+    :reading(reading, _) => @replicas.get(reading.lot) is some(replica)
+      and reading.boxes == replica.lot.boxes
+      and reading.version == replica.lot.version
     :heard(epoch) => envelope.to is :keeper and epoch == @roster.epoch
     :read(_, _) | :announce(_) => false
   }

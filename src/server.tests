@@ -84,12 +84,14 @@ test "a held order is sent again until its verdict comes, and then the next one 
   expect head.retries() == next
 }
 
-test "a read gives the committed version, and not a held order's" {
+test "a read gives the committed count and version, and not a held order's" {
   var tail = server(1)
   _ = tail.replies(:prepare(ticket(0)))
-  expect tail.replies(:read(first_lot, 2)) == [(:clerk(order), :version(first_lot, 2, 0))]
+  expect tail.replies(:read(first_lot, 2))
+    == [(:clerk(order), :reading(Reading { lot: first_lot, boxes: 10, version: 0 }, 2))]
   _ = tail.replies(:settle(first_lot, first_try, committed), from: node(2))
-  expect tail.replies(:read(first_lot, 2)) == [(:clerk(order), :version(first_lot, 2, 1))]
+  expect tail.replies(:read(first_lot, 2))
+    == [(:clerk(order), :reading(Reading { lot: first_lot, boxes: 6, version: 1 }, 2))]
 }
 
 test "a verdict says which try it's on, and a late one doesn't settle the next try" {

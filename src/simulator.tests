@@ -13,7 +13,12 @@ fn run_text(orders: Str, seed: Int, drop: DropPercent = 30) -> Run {
   run(plan.parse(lots + orders), Conditions { seed, drop, repeat: 20 }, (_, _) => {})
 }
 
-fn Run.verdicts(self) -> List<Verdict> { @outcomes.map(outcome => outcome.verdict) }
+fn Run.verdicts(self) -> List<Verdict> {
+  @outcomes.map(
+    outcome => copy (outcome.verdict() else panic("an order that names lots is placed"))
+  )
+}
+
 fn Run.boxes(self) -> List<List<Int>> { @copies.map(copies => copies.map(lot => lot.boxes)) }
 
 test "orders that are far apart get the same outcomes, whatever is lost" (seed: Int) {

@@ -26,7 +26,7 @@ fn describe_envelope(plan: Plan, envelope: Envelope) -> Text {
 // Returns none for a message that isn't about an order.
 fn try_of(message: Message) -> TryNumber? {
   match message {
-    :read(_, number) | :version(_, number, _) | :answer(number, _) => number
+    :read(_, number) | :reading(_, number) | :answer(number, _) => number
     :prepare(ticket) => ticket.order.try_number
     :settle(_, id, _) => id.number
     :announce(_) | :heard(_) | :fetch(_) | :state(_, _) => none
@@ -44,7 +44,7 @@ fn node_name(plan: Plan, node: Address) -> Text {
 fn describe_message(plan: Plan, message: Message) -> Text {
   match message {
     :read(lot, _) => "read {plan.lot_name(lot)}"
-    :version(lot, _, version) => "{plan.lot_name(lot)} is at version {version}"
+    :reading(reading, _) => "{plan.lot_name(reading.lot)} is at version {reading.version}"
     :prepare(ticket) => {
       lot = plan.lot_name(ticket.line().lot)
       "check {plan.order_name(ticket.order.id)} on {lot}{report.constraints(plan, ticket.after)}"
