@@ -145,6 +145,148 @@ test "--tries is for the orders that don't give their own, and retries only the 
   expect_report(input, stdout, "--tries 3")
 }
 
+test "an order by shade takes from the smallest lot that has enough, and the first of equals"
+    with scenarios {
+  input = """
+    lot A ivory 50 on s1
+    lot B ivory 20 on s2 s3
+    lot C ivory 20 on s4
+    lot D slate 15 on s5
+    order kitchen ivory 15
+    order hall ivory 5 at 1000
+    """
+  stdout = """
+    Failures
+      none
+
+    Outcomes
+      kitchen  committed
+      hall     committed
+
+    One at a time
+      1.  kitchen  takes B:15
+      2.  hall     takes B:5 after kitchen
+
+    Final stock
+      A  ivory  50 boxes  version 0  on s1
+      B  ivory  0 boxes   version 2  on s2 s3
+      C  ivory  20 boxes  version 0  on s4
+      D  slate  15 boxes  version 0  on s5
+
+    Messages: 20 sent, 0 dropped, 0 repeated
+
+    """
+  expect_report(input, stdout)
+}
+
+test "an order by shade empties the largest lots, wherever they're listed, or is short"
+    with scenarios {
+  input = """
+    lot A ivory 10 on s1
+    lot B ivory 30 on s2
+    lot C ivory 8 on s3
+    order terrace ivory 65
+    order hall ivory 14 at 1000
+    order pool teal 1 at 2000
+    lot D ivory 30 on s4
+    """
+  stdout = """
+    Failures
+      none
+
+    Outcomes
+      terrace  committed
+      hall     rejected   short: the ivory lots have only 13 boxes
+      pool     rejected   short: the teal lots have only 0 boxes
+
+    One at a time
+      1.  terrace  takes B:30 C:5 D:30
+
+    Final stock
+      A  ivory  10 boxes  version 0  on s1
+      B  ivory  0 boxes   version 1  on s2
+      C  ivory  3 boxes   version 1  on s3
+      D  ivory  0 boxes   version 1  on s4
+
+    Messages: 22 sent, 0 dropped, 0 repeated
+
+    """
+  expect_report(input, stdout, "--tries 5")
+}
+
+test "an order by shade chooses again on each try" with scenarios {
+  input = """
+    lot A ivory 10 on s1
+    lot B ivory 30 on s2
+    order bath ivory A:5 B:1 at 1000
+    order hall ivory 8 confirmed 2000 tries 2
+    order porch ivory 3 confirmed 3000
+    order yard ivory 27 confirmed 4000 tries 9
+    """
+  stdout = """
+    Failures
+      none
+
+    Outcomes
+      bath   committed
+      hall   committed  on try 2
+      porch  rejected   outdated: it read A at version 0, and found 1
+      yard   rejected   short: the ivory lots have only 26 boxes, on try 2
+
+    One at a time
+      1.  bath  takes A:5 B:1
+      2.  hall  takes B:8 after bath
+
+    Final stock
+      A  ivory  5 boxes   version 1  on s1
+      B  ivory  21 boxes  version 2  on s2
+
+    Messages: 36 sent, 0 dropped, 0 repeated
+
+    """
+  expect_report(input, stdout)
+}
+
+test "a change to a lot that wasn't chosen doesn't outdate an order" with scenarios {
+  input = """
+    lot A ivory 10 on s1
+    lot B ivory 30 on s2
+    order bath ivory B:25 at 1000
+    order hall ivory 8 confirmed 2000
+    """
+  stdout = """
+    Failures
+      none
+
+    Outcomes
+      bath  committed
+      hall  committed
+
+    One at a time
+      1.  bath  takes B:25
+      2.  hall  takes A:8
+
+    Final stock
+      A  ivory  2 boxes  version 1  on s1
+      B  ivory  5 boxes  version 1  on s2
+
+    Messages: 10 sent, 0 dropped, 0 repeated
+
+    """
+  expect_report(input, stdout)
+}
+
+test "an order that mixes the forms, or has no tries, exits with 2" with scenarios {
+  form = "order NAME SHADE (LOT:BOXES... | BOXES) [at MS] [confirmed MS] [tries N]"
+  with_tool(() => {
+    expect run_command("run -", input: "lot A ivory 10 on s1\norder hall ivory 3 A:2\n")
+      == refused("line 2: expected {form}")
+    input = "lot A ivory 10 on s1\norder bath ivory 2 tries 1000000\norder hall ivory 3 tries 0\n"
+    expect run_command("run -", input: input)
+      == refused("line 3: expected a number of tries from 1 to 1000000, and not 0")
+  })
+}
+
 // The nodes' rules never fail the audit, so this stands in for main, and spoils a run that's sound.
 fn main_with_bug(bug: Bug) -> u8 {
   text = """
@@ -229,6 +371,15 @@ test "--trace gives the try's number from the second on" with scenarios {
       "s2 -> s1: commit y on A, on try 2",
       "s1 -> y's clerk: committed, on try 2",
     ]
+  })
+}
+
+test "--trace shows the counts that an order by shade reads" with scenarios {
+  with_tool(() => {
+    input = "lot A ivory 1 on s1\norder x ivory 2"
+    traced = run_command("run - --drop 0 --trace", input: input).stdout
+    expect traced.contains("s1 -> x's clerk: A is at version 0 with 1 box\n")
+    expect traced.contains("x  rejected  short: the ivory lots have only 1 box\n")
   })
 }
 

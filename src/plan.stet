@@ -2,8 +2,9 @@
 //
 //     lot NAME SHADE BOXES on SERVER...
 //     order NAME SHADE LOT:BOXES... [at MS] [confirmed MS] [tries N]
+//     order NAME SHADE BOXES [at MS] [confirmed MS] [tries N]
 //     fail SERVER at MS
-import ./orders { LotId, OrderId, Quantity, Request, TryNumber, Want }
+import ./orders { Demand, LotId, OrderId, Quantity, Request, TryNumber, Want }
 import ./roster { Chain, ServerId }
 import ./stock { Count, Lot }
 
@@ -49,7 +50,26 @@ pub fn parse(text: Str, default_tries: TryNumber = 1) -> Plan {
     }
   }
 
+  parser.plan.find_lots_of_shades()
   parser.plan
+}
+
+// This waits for the end of the plan, since an order by shade may come before its lots.
+fn Plan.find_lots_of_shades(edit self) {
+  var shades = Map<Text, Frozen<List<LotId>>>()
+  for order in @orders {
+    if order.request.demand is :by_shade(_, lots) { shades[order.request.shade] = lots }
+  }
+
+  for index, lot in @lots {
+    if edit shades.get(lot.opening.shade) is some(lots) {
+      lots.edit_value(ids => ids.push(LotId(index)))
+    }
+  }
+
+  for edit order in @orders {
+    if edit order.request.demand is :by_shade(_, lots) { lots = copy shades[order.request.shade] }
+  }
 }
 
 type Problem { message: Text }
@@ -123,16 +143,9 @@ fn Parser.check_no_lot_is_lost(self, id: ServerId) {
 fn Parser.add_order(edit self, name: Str, shade: Str, words: [Str]) {
   if @order_names.has(name) { fail Problem { message: "there's already an order {name}" } }
 
-  want_count = words.find_where(word => not word.has(':')) else words.size
-  if want_count == 0 { fail malformed_order() }
-  wants = words[..want_count].map(word => @parse_want(word)).sorted_by(want => want.lot)
-  for i in 1..wants.size {
-    if wants[i - 1].lot == wants[i].lot {
-      fail Problem { message: "order {name} names lot {@plan.lot_name(wants[i].lot)} twice" }
-    }
-  }
-
-  rest = words[want_count..]
+  options_start = words.find_where(word => word is "at" | "confirmed" | "tries") else words.size
+  demand = @parse_demand(name, words[..options_start])
+  rest = words[options_start..]
   (times, tries) = if rest is [.., "tries", number] {
     (rest[..rest.size - 2], parse_tries(number))
   } else {
@@ -140,9 +153,27 @@ fn Parser.add_order(edit self, name: Str, shade: Str, words: [Str]) {
   }
 
   (opens, confirmed) = parse_order_times(times)
-  request = Request { shade, demand: :named(wants), tries }
+  request = Request { shade, demand, tries }
   @order_names.add(name)
   @plan.orders.push(PlannedOrder { name, request, opens, confirmed })
+}
+
+fn Parser.parse_demand(self, name: Str, words: [Str]) -> Demand {
+  if words is [word] and not word.has(':') {
+    boxes = Quantity.of(parse_count(word))
+      else fail Problem { message: "an order takes at least 1 box" }
+    return :by_shade(boxes, Frozen.of([]))
+  }
+
+  if words.is_empty() { fail malformed_order() }
+  wants = words.map(word => @parse_want(word)).sorted_by(want => want.lot)
+  for i in 1..wants.size {
+    if wants[i - 1].lot == wants[i].lot {
+      fail Problem { message: "order {name} names lot {@plan.lot_name(wants[i].lot)} twice" }
+    }
+  }
+
+  :named(wants)
 }
 
 fn Parser.parse_want(self, word: Str) -> Want {
@@ -187,5 +218,7 @@ fn parse_tries(word: Str) -> TryNumber {
 }
 
 fn malformed_order() -> Problem {
-  Problem { message: "expected order NAME SHADE LOT:BOXES... [at MS] [confirmed MS] [tries N]" }
+  Problem {
+    message: "expected order NAME SHADE (LOT:BOXES... | BOXES) [at MS] [confirmed MS] [tries N]",
+  }
 }

@@ -18,6 +18,18 @@ test "a plan's lots, servers and orders are numbered as they first appear" {
   expect plan.orders == [PlannedOrder { name: "hall", request, opens: 5, confirmed: 9 }]
 }
 
+test "an order by shade has every lot of that shade, wherever the plan lists it" {
+  plan = parse(
+    two_lots
+      + "order x ivory 40 at 5 confirmed 9 tries 2\norder y Ivory 1\n"
+      + "lot C slate 1 on s1\nlot D ivory 1 on s1"
+  )
+  ivory = Frozen.of([0, 1, 3].map(index => LotId(index)))
+  request = Request { shade: "ivory", demand: :by_shade(40, ivory), tries: 2 }
+  expect plan.orders[0] == PlannedOrder { name: "x", request, opens: 5, confirmed: 9 }
+  expect plan.orders[1].request.demand == :by_shade(1, Frozen.of([]))
+}
+
 test "a lone carriage return ends a line" {
   plan = parse("lot A ivory 10 on s1 s2\rorder x ivory A:1\r")
   expect plan.servers == ["s1", "s2"] and plan.orders.size == 1
@@ -76,7 +88,8 @@ fn mistake(lines: Str) -> Text {
   "no mistake"
 }
 
-const order_form = "expected order NAME SHADE LOT:BOXES... [at MS] [confirmed MS] [tries N]"
+const order_form =
+  "expected order NAME SHADE (LOT:BOXES... | BOXES) [at MS] [confirmed MS] [tries N]"
 
 test mistake {
   "tile A"                                => "expected lot, order or fail, and not tile"
@@ -95,6 +108,11 @@ test mistake {
   "order x ivory at 5"                    => order_form
   "order x ivory A:1 at"                  => order_form
   "order x ivory A:1 at 5 B:1"            => order_form
+  "order x ivory 3 A:2"                   => order_form
+  "order x ivory A:2 3"                   => order_form
+  "order x ivory 3 4"                     => order_form
+  "order x ivory 0"                       => "an order takes at least 1 box"
+  "order x ivory A"                       => "expected a number of boxes below 2^63, and not A"
   "order x ivory tries 2"                 => order_form
   "order x ivory A:1 tries"               => order_form
   "order x ivory A:1 tries 2 at 5"        => order_form

@@ -18,7 +18,7 @@ pub fn describe(plan: Plan, time: Int, event: Event) -> Text {
 }
 
 fn describe_envelope(plan: Plan, envelope: Envelope) -> Text {
-  message = describe_message(plan, envelope.message)
+  message = describe_message(plan, envelope.to, envelope.message)
     + (try_of(envelope.message).map(number => report.try_suffix(number)) else "")
   "{node_name(plan, envelope.from)} -> {node_name(plan, envelope.to)}: {message}"
 }
@@ -41,10 +41,15 @@ fn node_name(plan: Plan, node: Address) -> Text {
   }
 }
 
-fn describe_message(plan: Plan, message: Message) -> Text {
+fn describe_message(plan: Plan, to: Address, message: Message) -> Text {
   match message {
     :read(lot, _) => "read {plan.lot_name(lot)}"
-    :reading(reading, _) => "{plan.lot_name(reading.lot)} is at version {reading.version}"
+    :reading(reading, _) => {
+      // The count matters only to a clerk that chooses the lots.
+      chooses = to is :clerk(id) and plan.orders[Int(id)].request.demand is :by_shade(_, _)
+      count = if chooses { " with {reading.boxes.with_noun("box", "boxes")}" } else { "" }
+      "{plan.lot_name(reading.lot)} is at version {reading.version}{count}"
+    }
     :prepare(ticket) => {
       lot = plan.lot_name(ticket.line().lot)
       "check {plan.order_name(ticket.order.id)} on {lot}{report.constraints(plan, ticket.after)}"
