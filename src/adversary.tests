@@ -5,12 +5,15 @@ import ./audit
 import ./clerk { Outcome }
 import ./cluster { Cluster }
 import ./messages { Address, Envelope }
-import ./orders { LotId, Order, OrderId, Refusal, Request, Ticket, TryId, Verdict, Want }
+import ./orders {
+  Demand, LotId, Order, OrderId, Refusal, Request, Ticket, TryId, TryNumber, Verdict, Version, Want,
+}
 import ./roster { Chain, ServerId }
 import ./stock { Lot }
 
 const seat_count = 4
 const step_count = 400
+const try_limits: List<TryNumber> = [1, 1, 2, 3, 1_000_000]
 
 table Move        | most_weight: F64 | rarity: Int {
   deliver         | 10.0             | 0
@@ -34,8 +37,12 @@ type World {
   confirmed: Int = 0,
   in_flight: List<Envelope> = [],
   ever_sent: List<Envelope> = [],
+  placed: Map<TryId, Order> = Map(),
+  // What each clerk was told before it tried again.
+  outdated_by: Map<TryId, (LotId, Version)> = Map(),
   did_commit: Map<TryId, Bool> = Map(),  // What any message has said of each try.
   was_hold_overtaken: Bool = false,
+  was_old_try_heard: Bool = false,
   commits_known: List<List<OrderId>> = [],  // Those that had been answered when each order opened.
 }
 
@@ -60,13 +67,19 @@ fn World.new(take rng: random.Rng) -> World {
 
 fn World.random_request(edit self) -> Request {
   lots = @rng.sample(List.filled_by(@opening.size, lot => lot), @rng.between(1, @opening.size))
+  shade = random_shade(edit @rng)
+  tries = try_limits[@rng.below(try_limits.size)]
+  if @rng.below(4) == 0 {
+    demand: Demand = :by_shade(@rng.between(1, 50), Frozen.of(@lots_in(shade)))
+    return Request { shade, demand, tries }
+  }
+
   wants = lots.sorted().map(lot => Want { lot: LotId(lot), boxes: @rng.between(1, 8) })
-  Request { shade: random_shade(edit @rng), demand: :named(wants) }
+  Request { shade, demand: :named(wants), tries }
 }
 
-fn wants_of(request: Request) -> List<Want> {
-  :named(wants) = request.demand else panic("these orders name their lots")
-  wants
+fn World.lots_in(self, shade: Str) -> List<LotId> {
+  List.filled_by(@opening.size, lot => LotId(lot)).filter(lot => @opening[Int(lot)].shade == shade)
 }
 
 fn order_of(outcome: Outcome) -> Order {
@@ -84,20 +97,33 @@ fn World.send(edit self, envelopes: [Envelope]) {
   for envelope in envelopes {
     match envelope.message {
       :read(lot, _) => {
-        expect envelope.from is :clerk(order) and @lots_of(order).has(lot)
+        :clerk(order) = envelope.from else panic("a read is from a clerk")
+        request = @requests[Int(order)]
+        expect match request.demand {
+          :named(wants) => wants.any(want => want.lot == lot)
+          :by_shade(_, _) => @opening[Int(lot)].shade == request.shade
+        }
+
         expect @rank(envelope.to, lot) is not none
       }
-      :prepare(ticket) => @expect_step_out(envelope, ticket)
+      :prepare(ticket) => {
+        if envelope.from is :clerk(_) { @expect_fair_try(ticket) }
+        @expect_step_out(envelope, ticket)
+      }
       :settle(lot, try_id, verdict) => {
-        @expect_step_back(envelope, try_id.order, lot)
+        @expect_step_back(envelope, try_id, lot)
         @expect_one_fate(try_id, verdict)
       }
       :answer(number, verdict) => {
         :clerk(order) = envelope.to else panic("an answer is for a clerk")
-        expect @rank(envelope.from, @lots_of(order)[0]) is not none
         try_id = TryId { order, number }
+        expect @rank(envelope.from, @lots_of(try_id)[0]) is not none
         @expect_one_fate(try_id, verdict)
-        if verdict is :committed(_) { @expect_applied_everywhere(try_id) }
+        if verdict is :committed(_) {
+          @expect_applied_everywhere(try_id)
+        } else {
+          @expect_released_everywhere(try_id)
+        }
       }
       else => {}
     }
@@ -107,9 +133,27 @@ fn World.send(edit self, envelopes: [Envelope]) {
   @ever_sent.extend(envelopes)
 }
 
+// A try is for just what was asked, and never changes. It follows only an outdated one, and isn't
+// based on a version from before the one that outdated that.
+fn World.expect_fair_try(edit self, ticket: Ticket) {
+  order = ticket.order.value
+  expect @placed.get_or_insert(ticket.try_id(), order) == order
+
+  request = @requests[Int(order.id)]
+  expect order.shade == request.shade and order.try_number <= request.tries
+  expect match request.demand {
+    :named(wants) => order.lines.map(line => Want { lot: line.lot, boxes: line.boxes }) == wants
+    :by_shade(boxes, _) => order.lines.sum(line => line.boxes) == boxes
+  }
+
+  if order.try_number == 1 { return }
+  (lot, found) = @outdated_by[TryId { order: order.id, number: order.try_number - 1 }]
+  expect order.lines.all(line => line.lot != lot or line.version >= found)
+}
+
 // The one fixed order is by lot, and then by rank. This works it out without any node's roster.
-fn World.lots_of(self, order: OrderId) -> List<LotId> {
-  wants_of(@requests[Int(order)]).map(want => want.lot).sorted()
+fn World.lots_of(self, try_id: TryId) -> List<LotId> {
+  @placed[try_id].lines.map(line => line.lot).sorted()
 }
 
 fn World.rank(self, node: Address, lot: LotId) -> Int? {
@@ -120,7 +164,7 @@ fn World.rank(self, node: Address, lot: LotId) -> Int? {
 // An order goes only forward, to a server that holds its lot, and skips no replica on its way.
 fn World.expect_step_out(self, envelope: Envelope, ticket: Ticket) {
   order = ticket.order.id
-  lots = @lots_of(order)
+  lots = @lots_of(ticket.try_id())
   lot = lots[ticket.step]
   expect ticket.line().lot == lot
 
@@ -148,8 +192,8 @@ fn World.expect_visited(self, try_id: TryId, lot: LotId, servers: [ServerId]) {
 }
 
 // A verdict goes only backward, to a server that holds one of the order's lots.
-fn World.expect_step_back(self, envelope: Envelope, order: OrderId, lot: LotId) {
-  lots = @lots_of(order)
+fn World.expect_step_back(self, envelope: Envelope, try_id: TryId, lot: LotId) {
+  lots = @lots_of(try_id)
   step = lots.find(lot) else panic("a verdict went to a lot that isn't the order's")
   rank = @rank(envelope.to, lot) else panic("a verdict went to a server that doesn't hold its lot")
   expect (@rank(envelope.from, lot) is some(sender) and sender > rank)
@@ -163,7 +207,11 @@ fn World.expect_one_fate(edit self, try_id: TryId, verdict: Verdict) {
   expect @did_commit.get_or_insert(try_id, is_commit) == is_commit
   if not is_commit { return }
 
-  for lot in @lots_of(try_id.order) {
+  // No other try of the order has committed.
+  expect not @did_commit.any(
+    (other, did) => did and other.order == try_id.order and other != try_id
+  )
+  for lot in @lots_of(try_id) {
     for id in @lineages[Int(lot)] {
       replica = @cluster.replica(id, lot) else continue
       expect replica.is_held_for(try_id) or replica.verdicts.get(try_id) == verdict
@@ -173,10 +221,19 @@ fn World.expect_one_fate(edit self, try_id: TryId, verdict: Verdict) {
 
 // A commit skips no replica on its way back, so all of them have it before the customer is told.
 fn World.expect_applied_everywhere(self, try_id: TryId) {
-  for lot in @lots_of(try_id.order) {
+  for lot in @lots_of(try_id) {
     for id in @lineages[Int(lot)] {
       replica = @cluster.replica(id, lot) else continue
       expect replica.verdicts.get(try_id) is some(:committed(_))
+    }
+  }
+}
+
+fn World.expect_released_everywhere(self, try_id: TryId) {
+  for lot in @lots_of(try_id) {
+    for id in @lineages[Int(lot)] {
+      replica = @cluster.replica(id, lot) else continue
+      expect not replica.is_held_for(try_id)
     }
   }
 }
@@ -209,7 +266,17 @@ fn World.make(edit self, move: Move) {
 
 fn World.deliver(edit self, envelope: Envelope) {
   if @overtakes_a_hold(envelope) { @was_hold_overtaken = true }
-  @send(@cluster.deliver(envelope))
+  replies = @cluster.deliver(envelope)
+  if envelope.to is :clerk(order) and envelope.message is :answer(number, verdict) {
+    try_id = TryId { order, number }
+    if @outdated_by.has(try_id) and @cluster.outcome(order) is none { @was_old_try_heard = true }
+    if not replies.is_empty() {
+      :rejected(lot, :outdated(_, found)) = verdict else panic("a final verdict was retried")
+      expect @outdated_by.put(try_id, (lot, found)) is none
+    }
+  }
+
+  @send(replies)
 }
 
 // Whether a commit has reached a replica while one behind it still waits for the verdict.
@@ -294,13 +361,13 @@ fn World.histories(self, outcomes: [Outcome], sequence: [OrderId]) -> List<List<
   var histories = @opening.map(lot => List.filled(1, lot.boxes))
   for id in sequence {
     request = @requests[Int(id)]
-    for index, want in wants_of(request) {
-      expect request.shade == @opening[Int(want.lot)].shade
-      edit history = histories[Int(want.lot)]
+    for line in order_of(outcomes[Int(id)]).lines {
+      expect request.shade == @opening[Int(line.lot)].shade
+      edit history = histories[Int(line.lot)]
       version = history.size - 1
-      expect order_of(outcomes[Int(id)]).lines[index].version == version
-      expect history[version] >= want.boxes
-      history.push(history[version] - want.boxes)
+      expect line.version == version
+      expect history[version] >= line.boxes
+      history.push(history[version] - line.boxes)
     }
   }
 
@@ -321,10 +388,58 @@ fn expect_exact_constraints(outcomes: [Outcome], sequence: [OrderId]) {
 // An order's reads include every commit that was answered before it opened.
 fn World.expect_fresh_reads(self, outcomes: [Outcome]) {
   for id, outcome in outcomes {
+    :decided(order, _) = outcome else continue
     known = @commits_known[id].flat_map(earlier => order_of(outcomes[Int(earlier)]).lines)
-    for line in order_of(outcome).lines {
+    for line in order.lines {
       expect known.all(taken => taken.lot != line.lot or taken.version < line.version)
     }
+  }
+}
+
+// An order ends on the try that the servers last decided, or on the next if that wasn't placed.
+fn World.expect_tries_add_up(self, outcomes: [Outcome]) {
+  for id, outcome in outcomes {
+    request = @requests[id]
+    retries = @outdated_by.count((try_id, _) => try_id.order == OrderId(id))
+    expect @did_commit.count((try_id, did) => did and try_id.order == OrderId(id))
+      == if outcome is :decided(_, :committed(_)) { 1 } else { 0 }
+
+    match outcome {
+      :unplaced(number, _) => expect number == retries + 1
+      :decided(order, verdict) => {
+        expect order.try_number == retries + 1
+        expect order == @placed[TryId { order: OrderId(id), number: order.try_number }]
+        if verdict is :rejected(_, :outdated(_, _)) { expect order.try_number == request.tries }
+      }
+    }
+
+    // An order that names its lots never loses to the same rival twice.
+    :named(wants) = request.demand else continue
+    rivals = outcomes.count(other => {
+      other is :decided(rival, :committed(_))
+        and rival.id != OrderId(id)
+        and rival.lines.any(line => wants.any(want => want.lot == line.lot))
+    })
+
+    is_outdated = outcome is :decided(_, :rejected(_, :outdated(_, _)))
+    expect retries + (if is_outdated { 1 } else { 0 }) <= rivals
+  }
+}
+
+// A shade is short only if its lots are, and its sum is of counts that they've had.
+fn World.expect_true_shortages(self, outcomes: [Outcome], histories: [List<Int>]) {
+  for id, outcome in outcomes {
+    request = @requests[id]
+    :by_shade(boxes, _) = request.demand else continue
+    expect outcome is not :decided(_, :rejected(_, :short(_) | :wrong_shade))
+
+    :unplaced(_, has) = outcome else continue
+    var sums: List<Int> = [0]
+    for lot in @lots_in(request.shade) {
+      sums = sums.flat_map(sum => histories[Int(lot)].map(count => sum + count))
+    }
+
+    expect sums.has(has) and has < boxes
   }
 }
 
@@ -340,11 +455,13 @@ fn World.expect_rules_held(self) {
 
   expect_exact_constraints(outcomes, sequence)
   @expect_fresh_reads(outcomes)
+  @expect_tries_add_up(outcomes)
   for lot, lineage in @lineages {
     expect @cluster.chains()[lot] == lineage.filter(id => @seats.has(id))
   }
 
   histories = @histories(outcomes, sequence)
+  @expect_true_shortages(outcomes, histories)
   for lot, history in histories {
     expect copies[lot].map(held => held.boxes)
       == List.filled(@first_chains[lot].size, history[history.size - 1])
@@ -386,6 +503,10 @@ type Sighting =
   | copy_with_a_hold
   | commit_overtakes_a_hold
   | lot_outlives_first_servers
+  | commit_on_third_try
+  | old_answer_during_new_try
+  | new_try_chooses_other_lots
+  | shade_short_on_later_try
 
 fn World.has_seen(self, sighting: Sighting) -> Bool {
   match sighting {
@@ -398,6 +519,12 @@ fn World.has_seen(self, sighting: Sighting) -> Bool {
       @ever_sent.any(sent => sent.message is :state(_, given) and given.held is not none)
     :commit_overtakes_a_hold => @was_hold_overtaken
     :lot_outlives_first_servers => @first_chains.any(chain => not chain.any(id => @seats.has(id)))
+    :commit_on_third_try => @did_commit.any((try_id, did) => did and try_id.number == 3)
+    :old_answer_during_new_try => @was_old_try_heard
+    :new_try_chooses_other_lots =>
+      @placed.any((try_id, _) => { @lots_of(try_id) != @lots_of(TryId { ..try_id, number: 1 }) })
+    :shade_short_on_later_try =>
+      @outdated_by.any((try_id, _) => @cluster.outcome(try_id.order) is some(:unplaced(_, _)))
   }
 }
 
