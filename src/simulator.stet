@@ -151,17 +151,19 @@ fn Simulator.finish(self, plan: Plan) -> Run {
 
 // Tasks in order of time. Those that are due together run in the order that they were added.
 type Agenda { now: Int = 0, added: Int = 0, entries: Heap<Entry> = Heap() }
-type Entry { due: Int, number: Int, task: Task }
+
+// The task is boxed because the heap moves each entry many times.
+type Entry { due: Int, number: Int, task: Box<Task> }
 
 fn is_earlier(a: Entry, b: Entry) -> Bool { (a.due, a.number) < (b.due, b.number) }
 
 fn Agenda.add(edit self, delay: Int, take task: Task) {
-  @entries.push(Entry { due: @now + delay, number: @added, task }, is_earlier)
+  @entries.push(Entry { due: @now + delay, number: @added, task: Box.of(task) }, is_earlier)
   @added += 1
 }
 
 fn Agenda.next(edit self) -> Task? {
   entry = try @entries.pop(is_earlier)
   @now = entry.due
-  entry.task
+  take entry.task.value
 }
