@@ -247,6 +247,7 @@ fn Clerk.place_if_ready(edit self, edit outbox: Outbox) {
 
   match lines_for(@request, readings) {
     :enough(lines) => {
+      // allow(slow-guard): it's one pass over lines that have just been built.
       order = Order { id: @id, try_number: @try_number, shade: @request.shade, lines }
       @stage = :placed(Ticket.new(order))
       @retry(edit outbox)
