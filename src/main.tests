@@ -4,6 +4,7 @@ import ./clerk { Outcome }
 import ./orders { LotId, OrderId, Verdict }
 
 const showroom: [u8] = embed "../examples/showroom.plan"
+const rush: [u8] = embed "../examples/rush.plan"
 
 fn with_tool(scene: fn()) {
   scenarios.run(main, autostart: false, () => {
@@ -274,6 +275,35 @@ test "a change to a lot that wasn't chosen doesn't outdate an order" with scenar
 
     """
   expect_report(input, stdout)
+}
+
+test "the example of orders by shade ends as its comments say" with scenarios {
+  stdout = """
+    Failures
+      none
+
+    Outcomes
+      bath     committed
+      hall     committed
+      porch    committed  on try 2
+      terrace  committed
+      yard     rejected   short: the ivory lots have only 2 boxes
+
+    One at a time
+      1.  bath     takes A:5 B:1
+      2.  hall     takes C:7
+      3.  porch    takes B:9 after bath
+      4.  terrace  takes A:4 B:20 after bath porch
+
+    Final stock
+      A  ivory  1 box    version 2  on s1 s2
+      B  ivory  0 boxes  version 3  on s2 s3
+      C  ivory  1 box    version 1  on s3 s1
+
+    Messages: 60 sent, 0 dropped, 0 repeated
+
+    """
+  expect_report(rush.utf8_lossy(), stdout)
 }
 
 test "an order that mixes the forms, or has no tries, exits with 2" with scenarios {

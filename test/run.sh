@@ -7,7 +7,7 @@ check() {
   awk '
     function broken(why) { print why ": " $0; failed = 1; exit 1 }
     FILENAME == "plan" {
-      if ($1 == "lot") { boxes[$2] = $4; lots++ }
+      if ($1 == "lot") { boxes[$2] = $4; shade[$2] = $3; lots++ }
       if ($1 == "order") { order[$2] = $0; orders++ }
       next
     }
@@ -19,6 +19,15 @@ check() {
       due[$2] = 0
       replayed++
       count = split(order[$2], words, " ")
+      if (words[4] !~ /:/) {  # An order by shade is replayed from the lots that it chose.
+        needed = words[4]
+        for (count = 3; count < NF && $(count + 1) != "after"; count++) {
+          split(words[count + 1] = $(count + 1), want, ":")
+          if (shade[want[1]] != words[3]) broken("the wrong shade")
+          needed -= want[2]
+        }
+        if (needed) broken("not the boxes that it asked for")
+      }
       after = ""
       for (i = 4; i <= count; i++) {
         if (split(words[i], want, ":") != 2) continue
@@ -89,6 +98,31 @@ awk 'BEGIN {
 check
 test "$(grep -c committed report)" = 1
 
+# A thousand orders race for the same lots, and each has just enough tries.
+awk 'BEGIN {
+  print "lot A ivory 1000 on s1 s2\nlot B ivory 1000 on s2 s3"
+  for (i = 1; i <= 1000; i++) print "order o" i " ivory A:1 B:1"
+  for (i = 1; i <= 30; i++) print "fail s" 1 + i % 3 " at " i * 5000
+}' > plan
+check --tries 1000
+test "$(grep -c committed report)" = 1000
+
+# Orders by shade among those that name their lots, until the stock has run out.
+"$PROGRAM" invent --lots 30 --orders 20000 --replicas 3 --failures 100 |
+  awk '$1 == "order" && NR % 2 { $0 = "order " $2 " " $3 " " 1 + NR % 40 " at " $NF } 1' > plan
+check --tries 1000000
+grep -q 'lots have only' report
+test "$(grep -c outdated report)" = 0
+
+# A shade with many lots, which come after its orders. The last order empties hundreds of them.
+awk 'BEGIN {
+  print "order x ivory 12 tries 2\norder y ivory 12 tries 2\norder z ivory 5000 at 100000"
+  for (i = 1; i <= 100000; i++) print "lot L" i " ivory " i % 10 " on a" i % 50 " b" i % 50
+  print "fail b9 at 30"
+}' > plan
+check
+test "$(grep -c committed report)" = 3
+
 # The largest numbers that a plan can have.
 cat > plan <<END
 lot A ivory 9223372036854775807 on s1 s2
@@ -96,3 +130,11 @@ order all ivory A:9223372036854775807 at 1000000000000000
 fail s1 at 1000000000000000
 END
 check
+
+# Counts whose sum is too large for a number.
+cat > plan <<END
+lot A ivory 9223372036854775806 on s1
+lot B ivory 9223372036854775806 on s2
+order all ivory 9223372036854775807
+END
+"$PROGRAM" run plan | grep -q 'takes A:9223372036854775806 B:1$'
