@@ -201,7 +201,8 @@ pub fn Clerk.receive(edit self, message: Message, edit outbox: Outbox) {
         @stage = :reading(Map())
         @retry(edit outbox)
       } else {
-        @finish(:decided(copy ticket.order.value, verdict))
+        @stage = :answered(:decided(copy ticket.order.value, verdict))
+        @roster = none
       }
     }
     :announce(announced) => {
@@ -242,6 +243,8 @@ pub fn Clerk.retry(self, edit outbox: Outbox) {
 }
 
 fn Clerk.place_if_ready(edit self, edit outbox: Outbox) {
+  claim if old @stage is :reading(readings) { @goes_on_from(SpecMap.of(readings)) }
+
   :reading(readings) = @stage else return
   if not @is_confirmed or readings.size < @request.lot_count() { return }
 
@@ -252,7 +255,10 @@ fn Clerk.place_if_ready(edit self, edit outbox: Outbox) {
       @stage = :placed(Ticket.new(order))
       @retry(edit outbox)
     }
-    :short(has) => @finish(:unplaced(@try_number, has))
+    :short(has) => {
+      @stage = :answered(:unplaced(@try_number, has))
+      @roster = none
+    }
   }
 }
 
@@ -262,9 +268,4 @@ fn lines_for(request: Request, readings: Map<LotId, Reading>) -> Choice {
     :named(wants) => :enough(wants.map(want => readings[want.lot].line(want.boxes)))
     :by_shade(boxes, lots) => choice.choose(lots.value.map(lot => readings[lot]), boxes)
   }
-}
-
-fn Clerk.finish(edit self, take outcome: Outcome) {
-  @stage = :answered(outcome)
-  @roster = none
 }

@@ -102,6 +102,14 @@ pub fn Server.receive(edit self, from: Address, message: Message, edit outbox: O
     :settle(lot, id, verdict) => if not @would_skip_successor(lot, from) {
       for ticket in @settle(lot, id, verdict, edit outbox) {
         invariant identical(@roster, old @roster)
+        invariant every held_lot, earlier in old @replicas {
+          @replicas.get(held_lot) is some(later) and later.follows(earlier)
+        }
+
+        invariant if (old @replicas).get(lot) is some(earlier) and earlier.is_held_for(id) {
+          @replicas.get(lot) is some(later) and later.verdicts.get(id) == verdict
+        }
+
         invariant outbox.follows(old outbox) and every envelope in outbox.since(old outbox) {
           @may_relay(envelope, (old self).tickets_for(message))
         }
