@@ -7,6 +7,7 @@ and servers fail. It then prints the outcomes and an equivalent one-at-a-time or
     stet build -o tmp/tiles
     tmp/tiles run examples/showroom.plan
     tmp/tiles run examples/showroom.plan --seed 7 --drop 40 --repeat 20 --trace
+    tmp/tiles run examples/rush.plan --tries 3
     tmp/tiles invent --orders 50 --replicas 3 --failures 6 | tmp/tiles run -
 
 `--trace` shows every message, `invent` makes up a plan, and each command has `--help`. The same plan
@@ -46,18 +47,70 @@ Each line is one of these, and `#` starts a comment. Times are simulated millise
 | Line | Meaning |
 |-|-|
 | `lot NAME SHADE BOXES on SERVER...` | A lot, with a replica on each server, from head to tail. |
-| `order NAME SHADE LOT:BOXES... [at MS] [confirmed MS]` | An order that reads its lots' versions from `at` (0 by default), and is placed once it has them, but not before `confirmed`. |
+| `order NAME SHADE LOT:BOXES... [at MS] [confirmed MS] [tries N]` | An order that reads its lots' versions from `at` (0 by default), and is placed once it has them, but not before `confirmed`. |
+| `order NAME SHADE BOXES [at MS] [confirmed MS] [tries N]` | The same, but its clerk reads every lot of that shade, wherever the plan lists it, and chooses among them. |
 | `fail SERVER at MS` | That server, or its latest replacement, stops and loses all that it knew. |
+
+### Ordering by shade
+The clerk takes from as few lots as it can. If some lot has all that's still needed, it takes that
+from the smallest such lot. Otherwise it empties the largest, and repeats. Ties go to the lot that's
+first in the plan. The order then goes on as if it had named those lots, so a change to another lot
+doesn't outdate it. If the counts add up to too few, nothing is placed. This is examples/rush.plan:
+
+    lot A ivory 10 on s1 s2
+    lot B ivory 30 on s2 s3
+    lot C ivory 8  on s3 s1
+
+    order bath    ivory A:5 B:1 at 1000
+    order hall    ivory 7 confirmed 2000
+    order porch   ivory 9 confirmed 3000 tries 2
+    order terrace ivory 24 at 4000
+    order yard    ivory 40 at 5000
+
+The porch chooses A, which the bath outdates, and then B:
+
+    Outcomes
+      bath     committed
+      hall     committed
+      porch    committed  on try 2
+      terrace  committed
+      yard     rejected   short: the ivory lots have only 2 boxes
+
+    One at a time
+      1.  bath     takes A:5 B:1
+      2.  hall     takes C:7
+      3.  porch    takes B:9 after bath
+      4.  terrace  takes A:4 B:20 after bath porch
+
+**A shade with many lots costs two messages for each lot on every try,** even for empty lots and
+however few are chosen. The clerk keeps all the replies until the order is confirmed. 1,000 orders
+on a shade of 10,000 lots send 28 million messages and take about 8 seconds. 1,000 orders that read
+1,000 lots all at once take about 200 MB. Orders that read the same counts also tend to choose the
+same lot, and race for it, so give them tries.
+
+### Trying again
+When a try is rejected as outdated and the order has tries left, its clerk at once reads again,
+chooses again if the order is by shade, and places it with no new confirmation. Short and wrong
+shade are final. `tries` is from 1 to 1000000, and `run --tries N`, 1 by default, sets it for the
+orders that don't give it. Outcomes shows an order's last try, and both that and the trace say
+`on try 2` from the second on.
+
+If N orders name the same lots, with N tries each and enough stock, all of them commit. Only one
+wins each round, so the tries grow by the square of N: 2,000 such orders at once send 12 million
+messages and take about 3 seconds.
 
 ## How it works
 - **The chain** of an order is its lots in the plan's order, and each lot's servers from head to
-  tail. The order's clerk reads the versions and hands it to the first of them (src/clerk.stet).
+  tail. The order's clerk reads the lots and hands it to the first of them (src/clerk.stet). For an
+  order by shade, it first chooses the lots (src/choice.stet).
 - **On the way out,** each replica checks the shade, the version and the count, and holds the lot.
   It adds a constraint: the order that made this version must come first. An order that finds a lot
   held waits its turn, which can't deadlock, since all chains run the same way (src/replica.stet).
 - **On the way back,** each replica applies the verdict and remembers it. The chain's last server
   commits, or the first that can't fill the order rejects it. A verdict that has skipped a replica
   is ignored. A node repeats its message until it has a reply (src/server.stet).
+- **Each try** has a number, which all of its messages carry. Servers decide and remember each try
+  by itself, and a clerk ignores replies to any but its latest.
 - **A replacement** joins its lots' chains at the tail, and copies each lot, with its hold and its
   verdicts, from the server ahead. A keeper announces the new roster over the same network, and
   never sees an order (src/roster.stet, src/keeper.stet).
@@ -68,9 +121,11 @@ The nodes have no clock and do no input or output. src/simulator.stet drives the
 ## How sure it is
 Each node's rules are proved one step at a time, for any messages in any order. That the nodes
 *together* take an order from all of its lots or none isn't proved. It's checked on every run, and
-tested.
+tested. So is the rule that at most one of an order's tries commits.
 
 ### Proved
+To a replica or a server, each try is an order of its own.
+
 **A replica**
 - Its count never falls below zero.
 - It lets an order through exactly when it hasn't answered it, the lot is free, and the lot has the
@@ -92,9 +147,16 @@ tested.
 - It gives a copy only to its successor, with the hold and all the verdicts. It takes a copy only of
   a lot that it lacks, so a late one undoes nothing.
 
-**A clerk** places one order, once it's confirmed, with the shade, lots and boxes that were asked
-for and the first versions that it's told of. It hands that only to the start of the chain, repeats
-it at each retry, and keeps the first answer.
+**A clerk**
+- It places a try only once the order is confirmed, with the shade, lots and boxes that were asked
+  for, and the first versions that come in reply to that try's reads. It hands that only to the
+  start of the chain, repeats it at each retry, and goes by the first answer to that try.
+- For an order by shade, it takes exactly the boxes that were asked for, only from the lots that
+  it's given for that shade, and no more from each than it read. It turns the order away exactly
+  when the counts that it read add up to too few, and gives their sum. Finding a shade's lots, and
+  which of them it chooses, are only tested.
+- It starts a new try exactly when the one before is rejected as outdated and the order has tries
+  left, and then reads every lot again. An order ends as outdated only on its last try.
 
 **The roster.** A running server never leaves a chain, and nobody gets ahead of it. Only a failed
 server's replacement joins, at the tail. Only a crash takes a lot's copy, and never the last one.
@@ -119,14 +181,19 @@ proved that no report is made unless the audit has passed, and that then:
 - That every order is answered, and that a rejection's reason is true of the lot's real history.
 - That all the nodes' rosters add up to one fixed order of servers, in which no replica is skipped.
 - That every replica has a commit before the order is answered, so that later orders read it.
+- That a new try never uses a version older than the one that outdated the try before, that an order
+  which names its lots never loses to one rival twice, and that a rejected try leaves nothing held.
+- That the lots are chosen by the rule above, and are as few as can be.
+- That with nothing lost or repeated, a try reads each lot once.
 - That an order's constraints name just the last order before it on each lot.
 - Reading plans, setting up the nodes, carrying their messages, collecting the outcomes and replicas
   for the audit, and the rest of the report's text.
 
 src/adversary.tests tries over 10,000 small clusters, in which any message may be lost, or arrive at
 any time and any number of times. It checks the route of each order and verdict as it's sent.
-src/simulator.tests compares verdicts with plain counting. src/main.tests and, for large runs,
-test/run.sh replay reports from their text.
+src/simulator.tests compares verdicts with plain counting, and src/choice.tests compares the chosen
+lots with a slow model. src/main.tests and, for large runs, test/run.sh replay reports from their
+text.
 
 A million orders on 10,000 lots take about 25 seconds and 1.5 GB. Long waits cost more, since nodes
 repeat themselves all through them: 10,000 orders that queue at one lot, each to be rejected at the
