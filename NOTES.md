@@ -1,7 +1,11 @@
 # Notes
 
 ## Open questions
-None.
+- **May an order commit after its `until`, on a try that was placed before it?** Today it may. An
+  order that's still open is meant to end as late, but that try may have taken its boxes already,
+  and its clerk can't tell. Calling it late would break rules 1 and 4. So the clerk goes on
+  repeating that try until it has the verdict. A commit stands, and any rejection ends as late.
+  Chasing the try with a cancellation would make such commits rarer, but couldn't rule them out.
 
 ## Rules that must always hold
 1. An order takes exactly the boxes that it asked for, all in its shade, or none. At most one of its
@@ -22,7 +26,13 @@ None.
    starts after that answer reads the new versions.
 9. An order ends as outdated only on its last try. Short and wrong shade are final.
 10. A new try goes by fresh reads, and never uses a version older than the one that outdated the try
-    before. So N orders that name the same lots, with N tries each and enough stock, all commit.
+    before. So N orders that name the same lots, with N tries each, enough stock and enough time, all
+    commit.
+11. No try is placed at or after its order's `until`. Repeating a try isn't placing one.
+12. An order is late only if it has an `until`, and its clerk had no answer before then. A late order
+    has taken nothing, and holds nothing.
+13. A plan in which no order runs out of time gives exactly the output that it gives with each
+    `until` left out.
 
 ## Other rules
 - A server is replaced only once it has really stopped, and never comes back. The nodes' rules rely
@@ -35,8 +45,14 @@ None.
   never backs off. A clerk counts those from the start of each new try, so with nothing lost or
   repeated, a try reads each lot once. A replacement starts 300 ms after the failure.
 - A lost read is repeated, so an order may see a later version than the one at its `at` time.
-- An order by shade is answered only once it's confirmed, even if it's short. The sum in its reason
-  is of the counts that it read, so the lots may have fewer by then, but never more.
+- An order by shade is answered as short only once it's confirmed, so it's late if its time runs out
+  first. The sum in its reason is of the counts that it read, so the lots may have fewer by then,
+  but never more.
+- An order's `until` must be later than its `at`, and may be earlier than its `confirmed`. The time
+  runs out before anything else happens in that millisecond, even a failure. The clerk then reads no
+  more, starts no new try and ignores a confirmation.
+- A late order's row shows its `until`, even if its last try was rejected later, or as short or of
+  the wrong shade. The trace's line is at `until` too. A try counts from its first read.
 - A try is rejected at the first lot of its chain that can't fill it. That lot checks the shade,
   then the version, then the count.
 - The report groups the digits of a count of boxes, as in `1,000 boxes`. A plan can't.
