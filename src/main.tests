@@ -307,13 +307,32 @@ test "the example of orders by shade ends as its comments say" with scenarios {
 }
 
 test "an order that mixes the forms, or has no tries, exits with 2" with scenarios {
-  form = "order NAME SHADE (LOT:BOXES... | BOXES) [at MS] [confirmed MS] [tries N]"
+  form = "order NAME SHADE (LOT:BOXES... | BOXES) [at MS] [confirmed MS] [tries N] [until MS]"
   with_tool(() => {
     expect run_command("run -", input: "lot A ivory 10 on s1\norder hall ivory 3 A:2\n")
       == refused("line 2: expected {form}")
     input = "lot A ivory 10 on s1\norder bath ivory 2 tries 1000000\norder hall ivory 3 tries 0\n"
     expect run_command("run -", input: input)
       == refused("line 3: expected a number of tries from 1 to 1000000, and not 0")
+  })
+}
+
+test "an until that's too early or too large exits with 2" with scenarios {
+  early = """
+    lot A ivory 10 on s1
+    order bath ivory 2 at 500 until 501
+    order hall ivory 3 at 500 until 500
+    """
+  large = """
+    lot A ivory 10 on s1
+    order bath ivory A:2 until 1000000000000000
+    order hall ivory A:3 until 1000000000000001
+    """
+  with_tool(() => {
+    expect run_command("run -", input: early)
+      == refused("line 3: an order's until must be later than its at")
+    expect run_command("run -", input: large)
+      == refused("line 3: expected milliseconds from 0 to 10^15, and not 1000000000000001")
   })
 }
 

@@ -1,8 +1,8 @@
 // A plan says what to simulate. Each of its lines is one of these, and # starts a comment:
 //
 //     lot NAME SHADE BOXES on SERVER...
-//     order NAME SHADE LOT:BOXES... [at MS] [confirmed MS] [tries N]
-//     order NAME SHADE BOXES [at MS] [confirmed MS] [tries N]
+//     order NAME SHADE LOT:BOXES... [at MS] [confirmed MS] [tries N] [until MS]
+//     order NAME SHADE BOXES [at MS] [confirmed MS] [tries N] [until MS]
 //     fail SERVER at MS
 import ./orders { Demand, LotId, OrderId, Quantity, Request, TryNumber, Want }
 import ./roster { Chain, ServerId }
@@ -13,8 +13,15 @@ pub type Millis = Int where 0 <= it <= 1_000_000_000_000_000
 
 pub data PlannedLot { name: Text, opening: Lot, chain: Chain }
 
-// The clerk reads the lots at `opens`, and holds the order back until `confirmed`.
-pub data PlannedOrder { name: Text, request: Request, opens: Millis, confirmed: Millis }
+// The clerk reads the lots at `opens`, and holds the order back until `confirmed`. It gives up at
+// `until`, if it has no answer by then.
+pub data PlannedOrder {
+  name: Text,
+  request: Request,
+  opens: Millis,
+  confirmed: Millis,
+  until: Millis? = none,
+}
 
 // Whichever server is in the seat at the time fails.
 pub data PlannedFailure { seat: Size, at: Millis }
@@ -143,9 +150,12 @@ fn Parser.check_no_lot_is_lost(self, id: ServerId) {
 fn Parser.add_order(edit self, name: Str, shade: Str, words: [Str]) {
   if @order_names.has(name) { fail Problem { message: "there's already an order {name}" } }
 
-  options_start = words.find_where(word => word is "at" | "confirmed" | "tries") else words.size
+  options_start =
+    words.find_where(word => word is "at" | "confirmed" | "tries" | "until") else words.size
   demand = @parse_demand(name, words[..options_start])
-  rest = words[options_start..]
+  options = words[options_start..]
+  until: Millis? = if options is [.., "until", time] { parse_time(time) } else { none }
+  rest = if until is none { options } else { options[..options.size - 2] }
   (times, tries) = if rest is [.., "tries", number] {
     (rest[..rest.size - 2], parse_tries(number))
   } else {
@@ -153,9 +163,13 @@ fn Parser.add_order(edit self, name: Str, shade: Str, words: [Str]) {
   }
 
   (opens, confirmed) = parse_order_times(times)
+  if until is some(time) and time <= opens {
+    fail Problem { message: "an order's until must be later than its at" }
+  }
+
   request = Request { shade, demand, tries }
   @order_names.add(name)
-  @plan.orders.push(PlannedOrder { name, request, opens, confirmed })
+  @plan.orders.push(PlannedOrder { name, request, opens, confirmed, until })
 }
 
 fn Parser.parse_demand(self, name: Str, words: [Str]) -> Demand {
@@ -218,7 +232,6 @@ fn parse_tries(word: Str) -> TryNumber {
 }
 
 fn malformed_order() -> Problem {
-  Problem {
-    message: "expected order NAME SHADE (LOT:BOXES... | BOXES) [at MS] [confirmed MS] [tries N]",
-  }
+  options = "[at MS] [confirmed MS] [tries N] [until MS]"
+  Problem { message: "expected order NAME SHADE (LOT:BOXES... | BOXES) {options}" }
 }

@@ -78,6 +78,23 @@ test tries {
   "at 7 confirmed 8 tries 1000000" => 1_000_000
 }
 
+fn until(rest: Str) -> Millis? { parse("{two_lots}order hall ivory {rest}").orders[0].until }
+
+test until {
+  "A:1"                                    => none
+  "A:1 until 1"                            => 1
+  "3 at 7 until 8"                         => 8
+  "3 confirmed 9 until 8"                  => 8
+  "A:1 at 7 confirmed 8 tries 2 until 900" => 900
+  "3 until 1000000000000000"               => 1_000_000_000_000_000
+}
+
+test "until is still a name for a lot, a shade, a server or an order" {
+  plan = parse("lot until until 1 on until\norder until until until:1 at 2 tries 3 until 4")
+  request = Request { shade: "until", demand: :named([Want { lot: LotId(0), boxes: 1 }]), tries: 3 }
+  expect plan.orders == [PlannedOrder { name: "until", request, opens: 2, confirmed: 2, until: 4 }]
+}
+
 // The message for a mistake in the last of these lines.
 fn mistake(lines: Str) -> Text {
   _ = parse(two_lots + lines) catch e {
@@ -89,7 +106,7 @@ fn mistake(lines: Str) -> Text {
 }
 
 const order_form =
-  "expected order NAME SHADE (LOT:BOXES... | BOXES) [at MS] [confirmed MS] [tries N]"
+  "expected order NAME SHADE (LOT:BOXES... | BOXES) [at MS] [confirmed MS] [tries N] [until MS]"
 
 test mistake {
   "tile A"                                => "expected lot, order or fail, and not tile"
@@ -119,6 +136,13 @@ test mistake {
   "order x ivory A:1 tries 2 tries 2"     => order_form
   "order x ivory A:1 tries 0"             => "expected a number of tries from 1 to 1000000, and not 0"
   "order x ivory A:1 tries 1000001"       => "expected a number of tries from 1 to 1000000, and not 1000001"
+  "order x ivory until 5"                 => order_form
+  "order x ivory A:1 until"               => order_form
+  "order x ivory A:1 until 5 tries 2"     => order_form
+  "order x ivory A:1 until 5 until 6"     => order_form
+  "order x ivory A:1 until 0"             => "an order's until must be later than its at"
+  "order x ivory A:1 at 5 until 4"        => "an order's until must be later than its at"
+  "order x ivory A:1 until -1"            => "expected milliseconds from 0 to 10^15, and not -1"
   "order x ivory C:1"                     => "no earlier line has a lot C"
   "order x ivory A:0"                     => "an order takes at least 1 box from each of its lots"
   "order x ivory A:1 B:1 A:2"             => "order x names lot A twice"
