@@ -405,7 +405,7 @@ fn World.expect_tries_add_up(self, outcomes: [Outcome]) {
       == if outcome is :decided(_, :committed(_)) { 1 } else { 0 }
 
     match outcome {
-      :unplaced(number, _) => expect number == retries + 1
+      :unplaced(number, _) | :late(number) => expect number == retries + 1
       :decided(order, verdict) => {
         expect order.try_number == retries + 1
         expect order == @placed[TryId { order: OrderId(id), number: order.try_number }]

@@ -113,7 +113,7 @@ fn follow_constraints(outcomes: [Outcome]) -> List<Order> {
 
   earlier = outcomes.map(outcome => match outcome {
     :decided(_, :committed(after)) => after.map(id => Int(id))
-    :decided(_, :rejected(_, _)) | :unplaced(_, _) => []
+    :decided(_, :rejected(_, _)) | :unplaced(_, _) | :late(_) => []
   })
 
   sorted = graph.Graph.of_lists(earlier).reverse_toposort() catch _ { fail Violation.cycle }

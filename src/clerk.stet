@@ -1,6 +1,6 @@
 // The rules that an order's clerk follows. It reads the lots, chooses among them if the order names
 // none, hands the order to the first server of its chain, and waits for the answer. If that's
-// outdated and the order has tries left, it starts again.
+// outdated and the order has tries left, it starts again, unless its time has run out.
 import ./choice { Choice }
 import ./messages { Envelope, Message, Outbox }
 import ./orders { LotId, Order, OrderId, Request, Ticket, TryNumber, Verdict }
@@ -11,6 +11,7 @@ import ./stock { Count, Reading }
 pub type Outcome =
   | decided(Order, Verdict)
   | unplaced(TryNumber, has: Count)  // The lots of its shade had too few boxes between them.
+  | late(TryNumber)  // The time ran out, and this try was never placed or was rejected.
 
 pub fn Outcome.verdict(self) -> read Verdict? {
   if self is :decided(_, verdict) { verdict } else { none }
@@ -30,9 +31,10 @@ pub type Clerk {
   try_number: TryNumber = 1,
   stage: Stage = :reading(Map()),
   is_confirmed: Bool = false,
+  is_out_of_time: Bool = false,  // The time ran out before the order had its answer.
 }
   // What's placed is just what the customer asked for, and has confirmed.
-  claim @is_confirmed or (@stage is :reading(_) and @try_number == 1)
+  claim @is_confirmed or (@stage is :reading(_) | :answered(:late(_)) and @try_number == 1)
   claim @try_number <= @request.tries
   claim if @stage is :placed(ticket) {
     ticket.order.id == @id
@@ -46,6 +48,13 @@ pub type Clerk {
   }
   claim if @stage is :answered(:unplaced(number, has)) {
     number == @try_number and @request.demand is :by_shade(boxes, _) and has < boxes
+  }
+  // An order is late only if its time ran out. Any other that ran out of time has placed a try,
+  // which is still undecided or has committed.
+  claim if @stage is :answered(:late(number)) {
+    @is_out_of_time and number == @try_number
+  } else {
+    not @is_out_of_time or @stage is :placed(_) | :answered(:decided(_, :committed(_)))
   }
   // An order ends as outdated only on its last try.
   claim if @stage is :answered(:decided(_, :rejected(_, :outdated(_, _)))) {
@@ -62,15 +71,28 @@ pub type Clerk {
       and @request == old @request
       and @try_number >= old @try_number
       and (if (old self).order() is some(order) and @try_number == old @try_number {
-        @order() == order
+        @order() == order or @stage is :answered(:late(_))
       })
       and (if old @stage is :answered(_) { @stage == old @stage })
   }
   claim every method except [receive] { @try_number == old @try_number }
+  // Only a verdict ends a try that has been placed.
+  claim every method except [receive] {
+    if old @stage is :placed(_) { @stage == old @stage }
+  }
+  claim every method except [give_up] { @is_out_of_time == old @is_out_of_time }
+  // Once the time has run out, no try is started or placed.
+  claim every method {
+    if old @is_out_of_time {
+      @is_out_of_time
+        and @try_number == old @try_number
+        and (@stage == old @stage or @stage is :answered(_))
+    }
+  }
 
 pub spec fn Clerk.order(self) -> Order? {
   match @stage {
-    :reading(_) | :answered(:unplaced(_, _)) => none
+    :reading(_) | :answered(:unplaced(_, _) | :late(_)) => none
     :placed(ticket) => ticket.order.value
     :answered(:decided(order, _)) => order
   }
@@ -90,7 +112,7 @@ pub spec fn Clerk.goes_on_from(self, readings: SpecMap<LotId, Reading>) -> Bool 
       }
     :answered(:unplaced(_, has)) => (every lot in @request.lots() { readings.has(lot) })
       and has == @request.lots().sum(lot => readings.get(lot)?.boxes else 0)
-    :answered(:decided(_, _)) => false
+    :answered(:decided(_, _) | :late(_)) => false
   }
 }
 
@@ -118,6 +140,7 @@ pub spec fn Clerk.may_send(self, envelope: Envelope) -> Bool {
 // A new clerk sends its first reads at its first `retry`.
 pub fn Clerk.new(id: OrderId, take request: Request, roster: Frozen<Roster>) -> Clerk {
   claim result.id == id and result.request == request and not result.is_confirmed
+  claim not result.is_out_of_time
 
   Clerk { id, request, roster }
 }
@@ -147,13 +170,31 @@ pub fn Clerk.confirm(edit self, edit outbox: Outbox) {
   @place_if_ready(edit outbox)
 }
 
+// The order's time has run out. A try that has been placed may have taken its boxes already, so the
+// clerk has to see that one through.
+pub fn Clerk.give_up(edit self) {
+  claim if old @stage is :reading(_) {
+    @stage == :answered(:late(@try_number))
+  } else {
+    @stage == old @stage
+  }
+
+  claim @is_out_of_time == (old @is_out_of_time or old @stage is not :answered(_))
+
+  if @stage is :answered(_) { return }
+  @is_out_of_time = true
+  if @stage is :reading(_) { @finish(:late(@try_number)) }
+}
+
 pub fn Clerk.receive(edit self, message: Message, edit outbox: Outbox) {
   spec answer = (old self).verdict_in(message)
-  spec tries_again =
-    answer is some(:rejected(_, :outdated(_, _))) and old @try_number < (old @request).tries
+  spec is_late = answer is some(:rejected(_, _)) and old @is_out_of_time
+  spec tries_again = answer is some(:rejected(_, :outdated(_, _)))
+    and old @try_number < (old @request).tries
+    and not old @is_out_of_time
 
-  // A new try starts exactly when the one before is rejected as outdated and isn't the last. It
-  // keeps nothing that was read, and asks for every lot at once.
+  // A new try starts exactly when the one before is rejected as outdated, in time, and isn't the
+  // last. It keeps nothing that was read, and asks for every lot at once.
   claim @try_number == old @try_number + if tries_again { 1 } else { 0 }
   claim if tries_again {
     @stage is :reading(readings) and readings.is_empty() and every lot in @request.lots() {
@@ -161,9 +202,16 @@ pub fn Clerk.receive(edit self, message: Message, edit outbox: Outbox) {
     }
   }
 
-  // Otherwise the outcome is the first answer that comes back for this try.
-  claim if answer is some(verdict) and not tries_again {
+  // Otherwise the outcome is the first answer that comes back for this try, unless that's a
+  // rejection and the time has run out.
+  claim if is_late { @stage == :answered(:late(@try_number)) }
+  claim if answer is some(verdict) and not tries_again and not is_late {
     @stage is :answered(:decided(_, given)) and given == verdict
+  }
+
+  // A customer is never told that an order is late while its try could still take boxes, or has.
+  claim if old @stage is :placed(ticket) and @stage is :answered(:late(_)) {
+    message is :answer(number, :rejected(_, _)) and number == ticket.order.try_number
   }
 
   claim if answer is none and old @stage is not :reading(_) { @stage == old @stage }
@@ -196,13 +244,14 @@ pub fn Clerk.receive(edit self, message: Message, edit outbox: Outbox) {
       @place_if_ready(edit outbox)
     }
     :answer(_, verdict) => if @stage is :placed(ticket) {
-      if verdict is :rejected(_, :outdated(_, _)) and @try_number < @request.tries {
+      if verdict is :rejected(_, _) and @is_out_of_time {
+        @finish(:late(@try_number))
+      } else if verdict is :rejected(_, :outdated(_, _)) and @try_number < @request.tries {
         @try_number += 1
         @stage = :reading(Map())
         @retry(edit outbox)
       } else {
-        @stage = :answered(:decided(copy ticket.order.value, verdict))
-        @roster = none
+        @finish(:decided(copy ticket.order.value, verdict))
       }
     }
     :announce(announced) => {
@@ -255,11 +304,13 @@ fn Clerk.place_if_ready(edit self, edit outbox: Outbox) {
       @stage = :placed(Ticket.new(order))
       @retry(edit outbox)
     }
-    :short(has) => {
-      @stage = :answered(:unplaced(@try_number, has))
-      @roster = none
-    }
+    :short(has) => @finish(:unplaced(@try_number, has))
   }
+}
+
+fn Clerk.finish(edit self, take outcome: Outcome) {
+  @stage = :answered(outcome)
+  @roster = none
 }
 
 // Lots that an order names are left for their servers to refuse, whatever their counts.

@@ -95,3 +95,43 @@ test "a clerk chooses once it has read every lot, and reads them all again for a
 }
 
 expect choosing_clerk(0).outcome() == :unplaced(1, 0)
+
+fn Clerk.repeats(self) -> List<Message> {
+  var outbox = Outbox.new(:clerk(@id))
+  @retry(edit outbox)
+  outbox.envelopes.map(envelope => envelope.message)
+}
+
+test "a clerk that gives up while it reads is late at once, and places nothing" {
+  var clerk = choosing_clerk(1)
+  clerk.give_up()
+  expect clerk.outcome() == :late(1) and clerk.roster is none
+  expect clerk.repeats() == [] and clerk.replies(reply(1, 0)) == []
+  expect clerk.outcome() == :late(1)
+}
+
+test "a clerk that gives up on a placed try repeats it, and is late if it's rejected at all" {
+  var clerk = waiting_clerk(each(1, 2))
+  placed = clerk.repeats()
+  clerk.give_up()
+  expect clerk.outcome() is none and clerk.repeats() == placed
+
+  verdict: Verdict = each(outdated, :rejected(lot, :short(0)), :rejected(lot, :wrong_shade))
+  expect clerk.replies(:answer(1, verdict)) == []
+  expect clerk.outcome() == :late(1) and clerk.repeats() == []
+}
+
+test "a try that was placed in time may still commit" {
+  var clerk = waiting_clerk(2)
+  clerk.give_up()
+  expect clerk.replies(:answer(1, :committed([]))) == []
+  expect clerk.outcome()?.verdict() == :committed([])
+}
+
+test "an order that has its answer isn't given up" {
+  var clerk = waiting_clerk(1)
+  _ = clerk.replies(:answer(1, each(:committed([]), outdated)))
+  before = copy clerk
+  clerk.give_up()
+  expect clerk == before
+}

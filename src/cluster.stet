@@ -63,6 +63,8 @@ pub fn Cluster.confirm(edit self, id: OrderId) -> List<Envelope> {
   outbox.envelopes
 }
 
+pub fn Cluster.give_up(edit self, id: OrderId) { @clerks[id].give_up() }
+
 pub fn Cluster.deliver(edit self, envelope: Envelope) -> List<Envelope> {
   var outbox = Outbox.new(envelope.to)
   match envelope.to {

@@ -317,6 +317,149 @@ test "an order that mixes the forms, or has no tries, exits with 2" with scenari
   })
 }
 
+test "an order that's given up before it's confirmed takes nothing, and outdates no other"
+    with scenarios {
+  input = """
+    lot A ivory 10 on s1 s2
+    lot B ivory 10 on s3
+    order hall ivory A:3 B:2 confirmed 6000 until 5000
+    order porch ivory A:9 at 1000 confirmed 8000
+    """
+  stdout = """
+    Failures
+      none
+
+    Outcomes
+      hall   rejected   late: given up at 5000 ms
+      porch  committed
+
+    One at a time
+      1.  porch  takes A:9
+
+    Final stock
+      A  ivory  1 box     version 1  on s1 s2
+      B  ivory  10 boxes  version 0  on s3
+
+    Messages: 10 sent, 0 dropped, 0 repeated
+
+    """
+  expect_report(input, stdout)
+}
+
+test "an until that isn't reached changes nothing" with scenarios {
+  input = """
+    lot A ivory 10 on s1
+    lot B ivory 10 on s2
+    order bath ivory B:4 at 1000 until 2000
+    order hall ivory A:3 B:2 confirmed 5000 tries 2 until 9000
+    order yard ivory 40 at 7000 until 1000000000000000
+    """
+  stdout = """
+    Failures
+      none
+
+    Outcomes
+      bath  committed
+      hall  committed  on try 2
+      yard  rejected   short: the ivory lots have only 11 boxes
+
+    One at a time
+      1.  bath  takes B:4
+      2.  hall  takes A:3 B:2 after bath
+
+    Final stock
+      A  ivory  7 boxes  version 1  on s1
+      B  ivory  4 boxes  version 2  on s2
+
+    Messages: 24 sent, 0 dropped, 0 repeated
+
+    """
+  expect_report(input, stdout)
+}
+
+test "an order by shade is late whatever it read, even if it's confirmed just at its until"
+    with scenarios {
+  input = """
+    lot A ivory 10 on s1
+    lot B ivory 30 on s2
+    order yard ivory 41 confirmed 3000 tries 4 until 2000
+    order hall ivory 8 at 4000 confirmed 5000 until 5000
+    order den ivory 8 at 6000 until 7000
+    """
+  stdout = """
+    Failures
+      none
+
+    Outcomes
+      yard  rejected   late: given up at 2000 ms
+      hall  rejected   late: given up at 5000 ms
+      den   committed
+
+    One at a time
+      1.  den  takes A:8
+
+    Final stock
+      A  ivory  2 boxes   version 1  on s1
+      B  ivory  30 boxes  version 0  on s2
+
+    Messages: 14 sent, 0 dropped, 0 repeated
+
+    """
+  expect_report(input, stdout)
+}
+
+test "an order is given up while its reads are on their way" with scenarios {
+  input = """
+    lot A ivory 10 on s1
+    lot B ivory 30 on s2
+    order hall ivory 8 at 1000 until 1001
+    """
+  stdout = """
+    Failures
+      none
+
+    Outcomes
+      hall  rejected  late: given up at 1001 ms
+
+    One at a time
+      none
+
+    Final stock
+      A  ivory  10 boxes  version 0  on s1
+      B  ivory  30 boxes  version 0  on s2
+
+    Messages: 4 sent, 0 dropped, 0 repeated
+
+    """
+  expect_report(input, stdout)
+}
+
+test "an order is given up on a later try, with tries left" with scenarios {
+  input = """
+    lot A ivory 10 on s1
+    order bath ivory A:4 at 1000
+    order hall ivory A:3 confirmed 2000 tries 5 until 2025
+    """
+  stdout = """
+    Failures
+      none
+
+    Outcomes
+      bath  committed
+      hall  rejected   late: given up at 2025 ms, on try 2
+
+    One at a time
+      1.  bath  takes A:4
+
+    Final stock
+      A  ivory  6 boxes  version 1  on s1
+
+    Messages: 10 sent, 0 dropped, 0 repeated
+
+    """
+  expect_report(input, stdout)
+}
+
 test "an until that's too early or too large exits with 2" with scenarios {
   early = """
     lot A ivory 10 on s1

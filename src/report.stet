@@ -47,6 +47,10 @@ fn outcome_rows(plan: Plan, run: Run) -> List<List<Text>> {
         reason = "short: the {planned.request.shade} lots have only {has.with_noun("box", "boxes")}"
         [planned.name, "rejected", reason + try_suffix(try_number)]
       }
+      :late(try_number) => {
+        until = planned.until else panic("only an order with an until is given up")
+        [planned.name, "rejected", "late: given up at {until} ms{try_suffix(try_number)}"]
+      }
     }
   })
 }

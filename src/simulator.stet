@@ -34,6 +34,12 @@ pub fn run(plan: Plan, conditions: Conditions, watch: fn(Int, Event)) -> Run {
   cluster = Cluster.new(plan.lots.map(lot => lot.opening), plan.lots.map(lot => lot.chain))
   seats = List.filled_by(plan.servers.size, seat => ServerId.first(seat))
   var simulator = Simulator { cluster, network: Network.new(conditions), seats }
+
+  // These are added first, so that the time runs out before anything else in its millisecond.
+  for index, order in plan.orders {
+    if order.until is some(time) { simulator.agenda.add(time, :give_up(OrderId(index))) }
+  }
+
   for failure in plan.failures { simulator.agenda.add(failure.at, :crash(failure.seat)) }
   for index, order in plan.orders {
     simulator.agenda.add(order.opens, :open(OrderId(index)))
@@ -50,6 +56,7 @@ pub fn run(plan: Plan, conditions: Conditions, watch: fn(Int, Event)) -> Run {
 type Task =
   | open(OrderId)
   | confirm(OrderId)
+  | give_up(OrderId)
   | deliver(Envelope)
   | retry(Address)
   | crash(seat: Size)
@@ -71,6 +78,10 @@ fn Simulator.perform(edit self, task: Task, plan: Plan, watch: fn(Int, Event)) -
   match task {
     :open(id) => @cluster.open(id, plan.orders[Int(id)].request)
     :confirm(id) => @cluster.confirm(id)
+    :give_up(id) => {
+      @cluster.give_up(id)
+      []
+    }
     :deliver(envelope) => {
       is_down = envelope.to is :server(id) and not @cluster.is_running(id)
       watch(@agenda.now, if is_down { :undeliverable(envelope) } else { :delivered(envelope) })
