@@ -28,7 +28,7 @@ pub type Clerk {
   id: OrderId,
   request: Request,
   pub readonly roster: Frozen<Roster>?,
-  try_number: TryNumber = 1,
+  pub readonly try_number: TryNumber = 1,
   stage: Stage = :reading(Map()),
   is_confirmed: Bool = false,
   is_out_of_time: Bool = false,  // The time ran out before the order had its answer.

@@ -3,7 +3,7 @@
 import ./clerk { Clerk, Outcome }
 import ./keeper { Keeper }
 import ./messages { Address, Envelope, Outbox }
-import ./orders { LotId, OrderId, Request }
+import ./orders { LotId, OrderId, Request, TryNumber }
 import ./replica { Replica }
 import ./roster { Chain, Roster, ServerId }
 import ./server { Server }
@@ -139,6 +139,8 @@ pub fn Cluster.replace(edit self, failed: ServerId) -> List<Envelope> {
 }
 
 pub fn Cluster.outcome(self, id: OrderId) -> read Outcome? { (try @clerks.get(id)).outcome() }
+
+pub fn Cluster.try_number(self, id: OrderId) -> TryNumber { @clerks[id].try_number }
 
 pub fn Cluster.chains(self) -> [Chain] { @keeper.roster.chains }
 

@@ -575,6 +575,47 @@ test "--trace shows the counts that an order by shade reads" with scenarios {
   })
 }
 
+fn calm_trace(input: Str) -> List<Text> {
+  run_command("run - --drop 0 --repeat 0 --trace", input: input).stdout
+    .lines()
+    .map(line => line.words().list().join(" "))
+}
+
+test "--trace shows a clerk giving up, before all else in that millisecond" with scenarios {
+  input = """
+    lot A ivory 10 on s1
+    lot B ivory 10 on s2 s3
+    fail s2 at 2025
+    order bath ivory A:4 at 1000 until 2000
+    order hall ivory A:3 confirmed 2000 tries 5 until 2025
+    """
+  with_tool(() => {
+    expect calm_trace(input).filter(line => line.starts_with("2025 ") or line.contains("gives up"))
+      == ["2025 ms hall's clerk gives up, on try 2", "2025 ms s2 fails"]
+  })
+}
+
+test "a try that's under way at its until commits, or else is late" with scenarios {
+  input = """
+    lot A ivory 10 on s1 s2
+    lot B ivory 10 on s3
+    order hall ivory A:3 confirmed 1000 until 1001
+    order yard ivory A:3 B:11 at 1500 confirmed 2000 until 2001
+    """
+  expected: List<Text> = [
+    "1001 ms hall's clerk gives up unless its try commits",
+    "2001 ms yard's clerk gives up unless its try commits",
+    "hall committed",
+    "yard rejected late: given up at 2001 ms",
+    "1. hall takes A:3",
+    "A ivory 7 boxes version 1 on s1 s2",
+    "B ivory 10 boxes version 0 on s3",
+  ]
+  with_tool(() => {
+    expect calm_trace(input).filter(line => expected.has(line)) == expected
+  })
+}
+
 // The rest of this file checks a report against its plan, from their text alone.
 fn lines_of(text: Str) -> List<List<Str>> { text.lines().map(line => line.words().list()) }
 

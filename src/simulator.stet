@@ -3,7 +3,7 @@ import ./clerk { Outcome }
 import ./cluster { Cluster }
 import ./messages { Address, Envelope }
 import ./network { Conditions, Network, Traffic }
-import ./orders { LotId, OrderId }
+import ./orders { LotId, OrderId, TryNumber }
 import ./plan { Plan }
 import ./roster { Chain, ServerId }
 import ./stock { Lot }
@@ -28,6 +28,7 @@ pub type Event =
   | undeliverable(Envelope)  // It arrived at a server that has failed.
   | failed(ServerId)
   | replaced(ServerId)
+  | gave_up(OrderId, TryNumber, awaits_verdict: Bool)
 
 // `watch` is told of each event, and its time in milliseconds.
 pub fn run(plan: Plan, conditions: Conditions, watch: fn(Int, Event)) -> Run {
@@ -79,7 +80,9 @@ fn Simulator.perform(edit self, task: Task, plan: Plan, watch: fn(Int, Event)) -
     :open(id) => @cluster.open(id, plan.orders[Int(id)].request)
     :confirm(id) => @cluster.confirm(id)
     :give_up(id) => {
+      if @cluster.outcome(id) is not none { return [] }
       @cluster.give_up(id)
+      watch(@agenda.now, :gave_up(id, @cluster.try_number(id), @cluster.outcome(id) is none))
       []
     }
     :deliver(envelope) => {

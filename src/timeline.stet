@@ -12,6 +12,10 @@ pub fn describe(plan: Plan, time: Int, event: Event) -> Text {
     :undeliverable(envelope) => "{describe_envelope(plan, envelope)} (nobody there)"
     :failed(id) => "{plan.server_name(id)} fails"
     :replaced(id) => "{plan.server_name(id.replacement())} replaces {plan.server_name(id)}"
+    :gave_up(id, number, awaits_verdict) => {
+      proviso = if awaits_verdict { " unless its try commits" } else { "" }
+      "{node_name(plan, :clerk(id))} gives up{proviso}{report.try_suffix(number)}"
+    }
   }
 
   "{"{time}".pad_start(6)} ms  {what}"
