@@ -23,6 +23,7 @@ table Move        | most_weight: F64 | rarity: Int {
   next_order      | 1.0              | 1
   fail_or_replace | 4.0              | 1
   ambush          | 1.0              | 3
+  give_up         | 1.0              | 4
 }
 
 type World {
@@ -41,6 +42,7 @@ type World {
   // What each clerk was told before it tried again.
   outdated_by: Map<TryId, (LotId, Version)> = Map(),
   did_commit: Map<TryId, Bool> = Map(),  // What any message has said of each try.
+  out_of_time: Set<OrderId> = Set(),     // The orders that had no answer when their time ran out.
   was_hold_overtaken: Bool = false,
   was_old_try_heard: Bool = false,
   commits_known: List<List<OrderId>> = [],  // Those that had been answered when each order opened.
@@ -98,6 +100,8 @@ fn World.send(edit self, envelopes: [Envelope]) {
     match envelope.message {
       :read(lot, _) => {
         :clerk(order) = envelope.from else panic("a read is from a clerk")
+        expect not @out_of_time.has(order)
+
         request = @requests[Int(order)]
         expect match request.demand {
           :named(wants) => wants.any(want => want.lot == lot)
@@ -134,9 +138,10 @@ fn World.send(edit self, envelopes: [Envelope]) {
 }
 
 // A try is for just what was asked, and never changes. It follows only an outdated one, and isn't
-// based on a version from before the one that outdated that.
+// based on a version from before the one that outdated that. It's first sent in time.
 fn World.expect_fair_try(edit self, ticket: Ticket) {
   order = ticket.order.value
+  expect @placed.has(ticket.try_id()) or not @out_of_time.has(order.id)
   expect @placed.get_or_insert(ticket.try_id(), order) == order
 
   request = @requests[Int(order.id)]
@@ -261,7 +266,18 @@ fn World.make(edit self, move: Move) {
       }
     }
     :ambush => @ambush()
+    :give_up => @give_up()
   }
+}
+
+// The time runs out for any order, but for one on a later try if there is one, since those are
+// rare.
+fn World.give_up(edit self) {
+  opened = List.filled_by(@requests.size, id => OrderId(id))
+  retrying = opened.filter(id => @cluster.try_number(id) > 1 and @cluster.outcome(id) is none)
+  id = @rng.choice(if retrying.is_empty() { opened } else { retrying }) else return
+  if @cluster.outcome(id) is none { @out_of_time.add(id) }
+  @cluster.give_up(id)
 }
 
 fn World.deliver(edit self, envelope: Envelope) {
@@ -426,6 +442,18 @@ fn World.expect_tries_add_up(self, outcomes: [Outcome]) {
   }
 }
 
+// An order is late exactly when its time ran out and it didn't commit. None of its tries is then
+// left undecided.
+fn World.expect_true_lateness(self, outcomes: [Outcome]) {
+  for id, outcome in outcomes {
+    expect (outcome is :late(_)) == (@out_of_time.has(OrderId(id)) and outcome.commit() is none)
+  }
+
+  for try_id, _ in @placed {
+    if outcomes[Int(try_id.order)] is :late(_) { expect @did_commit.get(try_id) == false }
+  }
+}
+
 // A shade is short only if its lots are, and its sum is of counts that they've had.
 fn World.expect_true_shortages(self, outcomes: [Outcome], histories: [List<Int>]) {
   for id, outcome in outcomes {
@@ -456,6 +484,7 @@ fn World.expect_rules_held(self) {
   expect_exact_constraints(outcomes, sequence)
   @expect_fresh_reads(outcomes)
   @expect_tries_add_up(outcomes)
+  @expect_true_lateness(outcomes)
   for lot, lineage in @lineages {
     expect @cluster.chains()[lot] == lineage.filter(id => @seats.has(id))
   }
@@ -507,6 +536,9 @@ type Sighting =
   | old_answer_during_new_try
   | new_try_chooses_other_lots
   | shade_short_on_later_try
+  | late_while_reading_again
+  | late_after_a_rejection
+  | commit_after_time_ran_out
 
 fn World.has_seen(self, sighting: Sighting) -> Bool {
   match sighting {
@@ -525,7 +557,18 @@ fn World.has_seen(self, sighting: Sighting) -> Bool {
       @placed.any((try_id, _) => { @lots_of(try_id) != @lots_of(TryId { ..try_id, number: 1 }) })
     :shade_short_on_later_try =>
       @outdated_by.any((try_id, _) => @cluster.outcome(try_id.order) is some(:unplaced(_, _)))
+    :late_while_reading_again =>
+      @last_tries_of_late().any(try_id => try_id.number > 1 and not @placed.has(try_id))
+    :late_after_a_rejection => @last_tries_of_late().any(try_id => @placed.has(try_id))
+    :commit_after_time_ran_out => @out_of_time.any(id => @cluster.outcome(id) is not some(:late(_)))
   }
+}
+
+fn World.last_tries_of_late(self) -> List<TryId> {
+  @out_of_time.filter_map(order => {
+    some(:late(number)) = @cluster.outcome(order) else return none
+    TryId { order, number }
+  })
 }
 
 // The reasons of the rejections that had to release an earlier lot.
@@ -536,10 +579,10 @@ fn World.late_refusals(self) -> List<Refusal> {
   })
 }
 
-test "the rules hold in 10,000 fixed worlds, which reach the hard cases" {
+test "the rules hold in 16,000 fixed worlds, which reach the hard cases" {
   set_time_limit(300s)
   var counts = Map<Sighting, Int>()
-  for seed in 0..10_000 {
+  for seed in 0..16_000 {
     world = try_world(random.new(seed))
     for sighting in Sighting.all {
       if world.has_seen(sighting) { counts.increment(sighting) }
