@@ -1,4 +1,6 @@
 import random
+import ./audit
+import ./messages { Message }
 import ./network { DropPercent }
 import ./orders { Refusal, Verdict }
 
@@ -154,4 +156,146 @@ test "20 orders that name the same lots, with 20 tries each, all commit" (seed: 
   ended = run_text(text, seed, drop: rng.between(0, 50))
   expect ended.verdicts().all(verdict => verdict is :committed(_))
   expect ended.boxes()[3..] == [[0, 0], [0, 0, 0]]
+}
+
+// Twelve orders of both forms, which race for the lots as the servers fail.
+fn crowded_plan(edit rng: random.Rng) -> Plan {
+  var text: Text = lots
+  for id in 0..12 {
+    wants = rng.sample(["A", "B", "C"], rng.between(1, 3)).map(lot => "{lot}:{rng.between(1, 3)}")
+    demand = if rng.below(3) == 0 { "{rng.between(1, 15)}" } else { wants.join(" ") }
+    shade = if rng.below(10) == 0 { "slate" } else { "ivory" }
+    at = rng.below(500)
+    times = "at {at} confirmed {at + rng.below(500)}"
+    text.add("order o{id} {shade} {demand} {times} tries {rng.between(1, 5)}\n")
+  }
+
+  plan.parse(text + "fail s1 at {rng.below(1000)}\nfail s2 at {rng.below(2000)}")
+}
+
+data History { ended: Run, events: List<(Int, Event)> }
+
+fn history_of(planned: Plan, seed: Int) -> History {
+  var events = List<(Int, Event)>()
+  conditions = Conditions { seed, drop: seed.floor_mod(4) * 10, repeat: 20 }
+  ended = run(planned, conditions, (time, event) => events.push((time, event)))
+  History { ended, events }
+}
+
+// The time at which the order's clerk first got such a message.
+fn History.first_heard(self, id: Int, is_wanted: fn(Message) -> Bool) -> Int? {
+  for (time, event) in @events {
+    if event is :delivered(envelope)
+        and envelope.to == :clerk(OrderId(id))
+        and is_wanted(envelope.message) {
+      return time
+    }
+  }
+
+  none
+}
+
+// The time by which the order was confirmed, and its clerk had read every lot for that try.
+fn History.ready_at(self, planned: Plan, id: Int, number: TryNumber) -> Int {
+  order = planned.orders[id]
+  var ready: Int = order.confirmed
+  for index in 0..order.request.lot_count() {
+    read_at = @first_heard(id, message => {
+      message is :reading(reading, of_try)
+        and of_try == number
+        and reading.lot == order.request.lot(index)
+    })
+
+    ready = max(ready, read_at else panic("a lot wasn't read"))
+  }
+
+  ready
+}
+
+// When an order that isn't late got its answer.
+fn History.answered_at(self, planned: Plan, id: Int) -> Int {
+  match @ended.outcomes[id] {
+    :decided(order, _) => @first_heard(id, message => {
+      message is :answer(number, _) and number == order.try_number
+    }) else panic("no answer came")
+    :unplaced(number, _) => @ready_at(planned, id, number)
+    :late(_) => panic("the order is late")
+  }
+}
+
+test "an until that's just after each order's answer changes no event and no outcome" (seed: Int) {
+  var rng = random.new(seed)
+  unlimited = crowded_plan(edit rng)
+  before = history_of(unlimited, seed)
+  var limited = copy unlimited
+  for id, edit order in limited.orders { order.until = before.answered_at(unlimited, id) + 1 }
+
+  expect history_of(limited, seed) == before
+}
+
+test "a verdict that comes just at its until is late, unless it's a commit" (seed: Int) {
+  var rng = random.new(seed)
+  unlimited = crowded_plan(edit rng)
+  before = history_of(unlimited, seed)
+  var limited = copy unlimited
+  for id, edit order in limited.orders {
+    if before.ended.outcomes[id] is :decided(_, _) {
+      order.until = before.answered_at(unlimited, id)
+    }
+  }
+
+  after = history_of(limited, seed).ended
+  expect after.copies == before.ended.copies
+  for id, outcome in before.ended.outcomes {
+    expected: Outcome = if outcome is :decided(order, :rejected(_, _)) {
+      :late(order.try_number)
+    } else {
+      outcome
+    }
+
+    expect after.outcomes[id] == expected
+  }
+}
+
+test "whenever the time runs out, no try is placed from then on, and only a commit isn't late" (
+  seed: Int,
+) {
+  var rng = random.new(seed)
+  var planned = crowded_plan(edit rng)
+  for edit order in planned.orders { order.until = order.opens + rng.between(1, 1500) }
+
+  history = history_of(planned, seed)
+  var given_up = Set<Int>()
+  for (time, event) in history.events {
+    if event is :gave_up(id, _, _) {
+      expect time == planned.orders[Int(id)].until
+      given_up.add(Int(id))
+    }
+
+    (:delivered(envelope) | :dropped(envelope) | :undeliverable(envelope)) = event else continue
+    :clerk(id) = envelope.from else continue
+    until = planned.orders[Int(id)].until else panic("every order has an until")
+    if envelope.message is :prepare(ticket) {
+      expect history.ready_at(planned, Int(id), ticket.order.try_number) < until
+    }
+
+    // Only a dropped message is seen at the moment when it's sent.
+    if envelope.message is :read(_, _) and event is :dropped(_) { expect time < until }
+  }
+
+  for id, outcome in history.ended.outcomes {
+    until = planned.orders[id].until else panic("every order has an until")
+    did_commit =
+      history.first_heard(id, message => message is :answer(_, :committed(_))) is not none
+    expect (outcome is :late(_)) == (given_up.has(id) and not did_commit)
+    if outcome is not :late(_) {
+      expect given_up.has(id) == (history.answered_at(planned, id) >= until)
+    }
+  }
+
+  _ = audit.one_at_a_time(
+    planned.lots.map(lot => lot.opening),
+    history.ended.outcomes,
+    history.ended.copies,
+  )
 }
