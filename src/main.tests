@@ -5,6 +5,7 @@ import ./orders { LotId, OrderId, Verdict }
 
 const showroom: [u8] = embed "../examples/showroom.plan"
 const rush: [u8] = embed "../examples/rush.plan"
+const quotes: [u8] = embed "../examples/quotes.plan"
 
 fn with_tool(scene: fn()) {
   scenarios.run(main, autostart: false, () => {
@@ -458,6 +459,31 @@ test "an order is given up on a later try, with tries left" with scenarios {
 
     """
   expect_report(input, stdout)
+}
+
+test "the example of deadlines ends as its comments say" with scenarios {
+  stdout = """
+    Failures
+      none
+
+    Outcomes
+      bath   committed
+      hall   rejected   late: given up at 5000 ms
+      porch  rejected   late: given up at 7001 ms
+      den    committed
+
+    One at a time
+      1.  bath  takes A:4
+      2.  den   takes B:8
+
+    Final stock
+      A  ivory  6 boxes  version 1  on s1 s2
+      B  ivory  2 boxes  version 1  on s2 s3
+
+    Messages: 20 sent, 0 dropped, 0 repeated
+
+    """
+  expect_report(quotes.utf8_lossy(), stdout)
 }
 
 test "an until that's too early or too large exits with 2" with scenarios {

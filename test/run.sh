@@ -114,6 +114,17 @@ check --tries 1000000
 grep -q 'lots have only' report
 test "$(grep -c outdated report)" = 0
 
+# Many orders with plenty of tries and little time, on a bad network, as servers fail.
+"$PROGRAM" invent --lots 1000 --orders 100000 --servers 50 --replicas 3 --failures 200 > unlimited
+awk '$1 == "order" { $0 = $0 " until " $NF + 1 + NR % 3000 } 1' unlimited > plan
+check --drop 30 --tries 1000000
+grep -q 'late: given up at [0-9]* ms, on try 2$' report
+
+# The latest until that a plan can have is never reached, so it changes nothing.
+awk '$1 == "order" { $0 = $0 " until 1000000000000000" } 1' unlimited > plan
+check --tries 3
+"$PROGRAM" run unlimited --tries 3 | cmp - report
+
 # A shade with many lots, which come after its orders. The last order empties hundreds of them.
 awk 'BEGIN {
   print "order x ivory 12 tries 2\norder y ivory 12 tries 2\norder z ivory 5000 at 100000"
