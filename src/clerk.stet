@@ -183,7 +183,10 @@ pub fn Clerk.give_up(edit self) {
 
   if @stage is :answered(_) { return }
   @is_out_of_time = true
-  if @stage is :reading(_) { @finish(:late(@try_number)) }
+  if @stage is :reading(_) {
+    @stage = :answered(:late(@try_number))
+    @roster = none
+  }
 }
 
 pub fn Clerk.receive(edit self, message: Message, edit outbox: Outbox) {
@@ -245,13 +248,15 @@ pub fn Clerk.receive(edit self, message: Message, edit outbox: Outbox) {
     }
     :answer(_, verdict) => if @stage is :placed(ticket) {
       if verdict is :rejected(_, _) and @is_out_of_time {
-        @finish(:late(@try_number))
+        @stage = :answered(:late(@try_number))
+        @roster = none
       } else if verdict is :rejected(_, :outdated(_, _)) and @try_number < @request.tries {
         @try_number += 1
         @stage = :reading(Map())
         @retry(edit outbox)
       } else {
-        @finish(:decided(copy ticket.order.value, verdict))
+        @stage = :answered(:decided(copy ticket.order.value, verdict))
+        @roster = none
       }
     }
     :announce(announced) => {
@@ -304,13 +309,11 @@ fn Clerk.place_if_ready(edit self, edit outbox: Outbox) {
       @stage = :placed(Ticket.new(order))
       @retry(edit outbox)
     }
-    :short(has) => @finish(:unplaced(@try_number, has))
+    :short(has) => {
+      @stage = :answered(:unplaced(@try_number, has))
+      @roster = none
+    }
   }
-}
-
-fn Clerk.finish(edit self, take outcome: Outcome) {
-  @stage = :answered(outcome)
-  @roster = none
 }
 
 // Lots that an order names are left for their servers to refuse, whatever their counts.
