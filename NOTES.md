@@ -6,6 +6,8 @@
   and its clerk can't tell. Calling it late would break rules 1 and 4. So the clerk goes on
   repeating that try until it has the verdict. A commit stands, and any rejection ends as late.
   Chasing the try with a cancellation would make such commits rarer, but couldn't rule them out.
+  With 500 invented orders, `--drop 30 --tries 1000` and five seconds for each, 21 are answered as
+  committed after their `until`, and the last of them six seconds after.
 
 ## Rules that must always hold
 1. An order takes exactly the boxes that it asked for, all in its shade, or none. At most one of its
@@ -26,11 +28,11 @@
    starts after that answer reads the new versions.
 9. An order ends as outdated only on its last try. Short and wrong shade are final.
 10. A new try goes by fresh reads, and never uses a version older than the one that outdated the try
-    before. So N orders that name the same lots, with N tries each, enough stock and enough time, all
-    commit.
+    before. So N orders that name the same lots, with N tries each, enough stock and enough time,
+    all commit.
 11. No try is placed at or after its order's `until`. Repeating a try isn't placing one.
-12. An order is late only if it has an `until`, and its clerk had no answer before then. A late order
-    has taken nothing, and holds nothing.
+12. An order is late only if it has an `until`, and its clerk had no answer before then. A late
+    order has taken nothing, and holds nothing.
 13. A plan in which no order runs out of time gives exactly the output that it gives with each
     `until` left out.
 

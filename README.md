@@ -8,6 +8,7 @@ and servers fail. It then prints the outcomes and an equivalent one-at-a-time or
     tmp/tiles run examples/showroom.plan
     tmp/tiles run examples/showroom.plan --seed 7 --drop 40 --repeat 20 --trace
     tmp/tiles run examples/rush.plan --tries 3
+    tmp/tiles run examples/quotes.plan --trace
     tmp/tiles invent --orders 50 --replicas 3 --failures 6 | tmp/tiles run -
 
 `--trace` shows every message, `invent` makes up a plan, and each command has `--help`. The same plan
@@ -47,8 +48,8 @@ Each line is one of these, and `#` starts a comment. Times are simulated millise
 | Line | Meaning |
 |-|-|
 | `lot NAME SHADE BOXES on SERVER...` | A lot, with a replica on each server, from head to tail. |
-| `order NAME SHADE LOT:BOXES... [at MS] [confirmed MS] [tries N]` | An order that reads its lots' versions from `at` (0 by default), and is placed once it has them, but not before `confirmed`. |
-| `order NAME SHADE BOXES [at MS] [confirmed MS] [tries N]` | The same, but its clerk reads every lot of that shade, wherever the plan lists it, and chooses among them. |
+| `order NAME SHADE LOT:BOXES... [at MS] [confirmed MS] [tries N] [until MS]` | An order that reads its lots' versions from `at` (0 by default), and is placed once it has them, but not before `confirmed`. |
+| `order NAME SHADE BOXES [at MS] [confirmed MS] [tries N] [until MS]` | The same, but its clerk reads every lot of that shade, wherever the plan lists it, and chooses among them. |
 | `fail SERVER at MS` | That server, or its latest replacement, stops and loses all that it knew. |
 
 ### Ordering by shade
@@ -95,9 +96,40 @@ shade are final. `tries` is from 1 to 1000000, and `run --tries N`, 1 by default
 orders that don't give it. Outcomes shows an order's last try, and both that and the trace say
 `on try 2` from the second on.
 
-If N orders name the same lots, with N tries each and enough stock, all of them commit. Only one
-wins each round, so the tries grow by the square of N: 2,000 such orders at once send 12 million
-messages and take about 3 seconds.
+If N orders name the same lots, with N tries each, enough stock and enough time, all of them
+commit. Only one wins each round, so the tries grow by the square of N: 2,000 such orders at once
+send 12 million messages and take about 3 seconds.
+
+### Giving up
+An order that has no answer by its `until` is given up, even if it has tries left. Its clerk reads
+no more and places no new try, and a later confirmation does nothing. The time runs out before
+anything else happens in that millisecond. `until` must be later than `at`, and may be earlier than
+`confirmed`. This is examples/quotes.plan:
+
+    lot A ivory 10 on s1 s2
+    lot B ivory 10 on s2 s3
+
+    order bath  ivory A:4 at 1000 until 5000
+    order hall  ivory A:3 B:2 confirmed 6000 until 5000
+    order porch ivory A:2 confirmed 7000 tries 5 until 7001
+    order den   ivory B:8 confirmed 8000 until 8001
+
+The hall's quote lapses before it's confirmed, and the porch is outdated too late to try again:
+
+    Outcomes
+      bath   committed
+      hall   rejected   late: given up at 5000 ms
+      porch  rejected   late: given up at 7001 ms
+      den    committed
+
+**A try that was placed in time may still commit after `until`,** as the den's does. It may have
+taken its boxes already, and its clerk can't tell, so the clerk repeats it until the verdict comes.
+If that's a rejection, for any reason, the order is late. So a late order has never taken anything.
+The trace shows which clerks have to wait:
+
+      5000 ms  hall's clerk gives up
+      7001 ms  porch's clerk gives up unless its try commits
+      8001 ms  den's clerk gives up unless its try commits
 
 ## How it works
 - **The chain** of an order is its lots in the plan's order, and each lot's servers from head to
@@ -121,7 +153,8 @@ The nodes have no clock and do no input or output. src/simulator.stet drives the
 ## How sure it is
 Each node's rules are proved one step at a time, for any messages in any order. That the nodes
 *together* take an order from all of its lots or none isn't proved. It's checked on every run, and
-tested. So is the rule that at most one of an order's tries commits.
+tested. So are the rules that at most one of an order's tries commits, and that a late order takes
+nothing.
 
 ### Proved
 To a replica or a server, each try is an order of its own.
@@ -150,13 +183,18 @@ To a replica or a server, each try is an order of its own.
 **A clerk**
 - It places a try only once the order is confirmed, with the shade, lots and boxes that were asked
   for, and the first versions that come in reply to that try's reads. It hands that only to the
-  start of the chain, repeats it at each retry, and goes by the first answer to that try.
+  start of the chain, repeats it at each retry, and goes by the first answer to that try, unless
+  that's a rejection and the time has run out.
 - For an order by shade, it takes exactly the boxes that were asked for, only from the lots that
-  it's given for that shade, and no more from each than it read. It turns the order away exactly
+  it's given for that shade, and no more from each than it read. It calls the order short exactly
   when the counts that it read add up to too few, and gives their sum. Finding a shade's lots, and
   which of them it chooses, are only tested.
 - It starts a new try exactly when the one before is rejected as outdated and the order has tries
-  left, and then reads every lot again. An order ends as outdated only on its last try.
+  and time left, and then reads every lot again. An order ends as outdated only on its last try.
+- Once it's told that the time has run out, it starts and places no try. It calls an order late only
+  if it was told that before it had an answer. It does so at once if the current try isn't placed,
+  and otherwise exactly when that try's answer is a rejection. That it's told at the order's
+  `until`, and only then, is only tested.
 
 **The roster.** A running server never leaves a chain, and nobody gets ahead of it. Only a failed
 server's replacement joins, at the tail. Only a crash takes a lot's copy, and never the last one.
@@ -183,6 +221,8 @@ proved that no report is made unless the audit has passed, and that then:
 - That every replica has a commit before the order is answered, so that later orders read it.
 - That a new try never uses a version older than the one that outdated the try before, that an order
   which names its lots never loses to one rival twice, and that a rejected try leaves nothing held.
+- That the time runs out first in its millisecond, and that an `until` which isn't reached changes
+  nothing.
 - That the lots are chosen by the rule above, and are as few as can be.
 - That with nothing lost or repeated, a try reads each lot once.
 - That an order's constraints name just the last order before it on each lot.
