@@ -176,31 +176,35 @@ To a replica or a server, each try is an order of its own.
   comes from the lot's next replica, or it's the lot's tail.
 - It sends an order on only while it holds it, and only to the next server of the chain. It sends a
   verdict back only once it has recorded it, and only one hop.
-- It sends on or commits any new order that a free lot can fill, and each retry repeats every hold.
+- When a new order arrives at a free lot that can fill it, the server sends it on or commits it.
+  Each retry sends every held order again. That an order which had to wait gets its turn is only
+  tested.
 - It gives a copy only to its successor, with the hold and all the verdicts. It takes a copy only of
   a lot that it lacks, so a late one undoes nothing.
 
 **A clerk**
-- It places a try only once the order is confirmed, with the shade, lots and boxes that were asked
-  for, and the first versions that come in reply to that try's reads. It hands that only to the
-  start of the chain, repeats it at each retry, and goes by the first answer to that try, unless
-  that's a rejection and the time has run out.
+- It places a try only once the order is confirmed. The try has the shade, lots and boxes that were
+  asked for, and each lot's version from the first reply to that try's reads.
+- It sends a try only to the start of the chain, repeats it at each retry, and goes by the first
+  answer to it.
 - For an order by shade, it takes exactly the boxes that were asked for, only from the lots that
-  it's given for that shade, and no more from each than it read. It calls the order short exactly
-  when the counts that it read add up to too few, and gives their sum. Finding a shade's lots, and
-  which of them it chooses, are only tested.
+  it's given for that shade, and no more from each than it read. If the order is confirmed and all
+  the counts come in time, it calls the order short exactly when they add up to too few, and gives
+  their sum. Finding a shade's lots, and which of them it chooses, are only tested.
 - It starts a new try exactly when the one before is rejected as outdated and the order has tries
   and time left, and then reads every lot again. An order ends as outdated only on its last try.
-- Once it's told that the time has run out, it starts and places no try. It calls an order late only
-  if it was told that before it had an answer. It does so at once if the current try isn't placed,
-  and otherwise exactly when that try's answer is a rejection. That it's told at the order's
-  `until`, and only then, is only tested.
+- It calls an order late only if it's told that the time has run out before it has an answer. From
+  then on, it starts and places no new try. If no try is out, the order is late at once. If one is,
+  the clerk keeps sending it: a rejection makes the order late, and **a commit stands, however long
+  after `until` it comes.** That the clerk is told at `until`, and only then, is only tested.
 
 **The roster.** A running server never leaves a chain, and nobody gets ahead of it. Only a failed
 server's replacement joins, at the tail. Only a crash takes a lot's copy, and never the last one.
-The keeper tells each node on its list until that node has the latest roster. These rest on what's
-checked at each call: that a server has stopped before it's replaced, that its replacement isn't
-running yet, and that it can be spared before it crashes.
+These rest on three things that are checked at each call: that a server has stopped before it's
+replaced, that its replacement isn't running yet, and that it can be spared before it crashes.
+
+**The keeper** tells each node on its list of the latest roster, until that node says that it has
+it. That the list has every node that needs the roster is only tested.
 
 These proofs don't follow a message from one node to another. Nor do they cover a step that panics,
 as a replica does if it's free and is offered an order from a version that it hasn't reached.
@@ -213,6 +217,8 @@ proved that no report is made unless the audit has passed, and that then:
 - Each order, at its turn, finds each of its lots with its shade, the version that it read and
   enough boxes. So no two are filled from the same version.
 - Each replica that the audit was given has the count and version that the sequence leaves.
+
+The audit doesn't check why an order was rejected, or whether it kept to its `until`.
 
 ### Only tested
 - That the audit always passes, and that no node panics.
