@@ -15,7 +15,7 @@ would do.
 - Large plans: many orders, failures, lots, servers, replicas and open quotes, and very long orders.
 
 ### Bugs
-The times are from `stet build`, on four cores, with two runs at a time. Each run ended with 0.
+The times are from `stet build`, on four cores, with two or three runs at once. Each run ended with 0.
 
 **1. Failures get slower with each order that their lots have served.**
 
