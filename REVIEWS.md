@@ -64,3 +64,52 @@ all go at time 0, the plan sends 39 million in 7 s and 14 MB. README.md itself u
   failures. README.md doesn't name this cost. The plan is from
   `tiles invent --lots 1000 --servers 50 --orders 100000 --failures 1000`, with each order's `at`
   changed to `confirmed`.
+
+## 2027-01-09, second review, at 3cae42f
+No new bug was found. The code hasn't changed since the review above, so its two bugs still stand.
+
+### What was tried
+- 100,000 random plans with 31 to 250 failures each, in bursts or spread out, 2 to 8 replicas, up to
+  97% of messages dropped, and times near 10^15. A separate script checked each report: the replay,
+  the constraints, that every failure happened, that each order called short was, and that N racing
+  orders with N tries all commit. All passed.
+- 3,000 plans of orders by shade, each run again one order at a time, in its printed sequence.
+- A plan cut short at every byte, or reached through a link, a pipe or an odd file name. A folder,
+  a link that loops or dangles, and a closed input. The limits of `--seed` and of `invent`'s options.
+- Unicode spaces and line separators, form feeds, joiners, combining accents and right-to-left names.
+- Large plans: 100,000 shades, 100,000 orders at once on one lot or on one lot each, 1,000 failures
+  with 100,000 lots, 200 replicas, and `--trace` of 100,000 orders. Each took under 10 s. The slower
+  ones all sent tens of millions of messages or more: 3,000 failures among 10,000 servers take 20 s,
+  and 10,000 invented orders at `--drop 99` take 95 s. Times are with up to four runs at once.
+
+### For the owner to decide
+The outputs here are at `--drop 0 --repeat 0`.
+
+- **The printed sequence doesn't explain which lots an order by shade chose.** It can put that order
+  ahead of the one that forced its choice, even if that one had finished long before:
+
+      lot A ivory 10 on s1
+      lot B ivory 6 on s2
+      lot C ivory 6 on s3
+      order hall ivory 10 at 1000
+      order bath ivory A:9
+
+  This prints `1. hall takes B:6 C:4` and then `2. bath takes A:9`. If the hall really goes first, it
+  takes A:10, and the bath is rejected. Of the 3,000 plans, 263 left a different stock when their
+  orders were replayed by shade, and none did when the printed `takes` were. README.md says that the
+  order goes on as if it had named its lots, so I don't count this as a bug. Is that what SPEC.md's
+  "equivalent one-at-a-time order" should mean?
+- **An order by shade can be told of boxes that are long gone.** With `lot A ivory 10 on s1`,
+  `order bath ivory A:10 at 1000` and `order hall ivory 12 confirmed 5000 tries 5`, the hall is told
+  that "the ivory lots have only 10 boxes", four seconds after the last one went. Its customer may
+  then order 10 in vain. Asking for `A:12` gets "A has only 0 boxes". NOTES.md allows this.
+- **A rush on one shade costs the cube of its size.** 1,000 lots of 10 boxes and 1,000 orders of
+  `ivory 10 tries 1000`, all at time 0, send 531 million messages and take 157 s. 500 of each take
+  16 s. If each order names a lot of its own, the 1,000 send 7,470. README.md gives the costs of
+  large shades and of races apart, and advises giving such orders tries, but not that they multiply.
+- **Some slips in a plan give a different plan, with no warning.**
+  - A no-break or zero-width space, as from pasted text, is part of a word. If one follows a lot's
+    `ivory`, orders for ivory get "wrong shade: A is ivory" or "the ivory lots have only 0 boxes".
+  - `lot A ivory 10 on rack#1 rack#2` makes one replica, on `rack`, since `#` starts a comment even
+    inside a word. The report's own names for servers have that form.
+  - Every word after `on` is a server, so `on s1 s2 // spare` makes four replicas.
