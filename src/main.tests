@@ -74,12 +74,58 @@ test "bad input exits with 2" with scenarios {
   })
 }
 
+fn expect_refusal(input: Str, message: Str) {
+  with_tool(() => {
+    expect run_command("run -", input: input) == refused(message)
+  })
+}
+
+test "a # inside a word exits with 2" with scenarios {
+  (input, message) = each(
+    (
+      "# two racks\nlot A ivory 10 on rack#1 rack#2\norder hall ivory A:1\n",
+      "line 2: a # can only start a comment, and can't be inside rack#1",
+    ),
+    (
+      "lot A ivory 10 on s1\nlot B ivory 10 on s2\norder hall ivory A:1#x B:2\n",
+      "line 3: a # can only start a comment, and can't be inside A:1#x",
+    ),
+  )
+  expect_refusal(input, message)
+}
+
 // Runs a plan on a network that loses and repeats nothing.
 fn expect_report(input: Str, stdout: Str, options: Str = "") {
   with_tool(() => {
     expect run_command("run - --drop 0 --repeat 0 {options}", input: input)
       == CommandResult { stdout }
   })
+}
+
+test "a comment starts at the start of a word, and may have anything in it" with scenarios {
+  input = "\u{feff}#stock on rack#1\n"
+    + "lot A ivory 10 on s1 s\u{200c}2\t#pasted:\u{a0}spare\u{200b}\n"
+    + "lot B ivory 5 on s1 # see rack#2\n"
+    + "  ## orders\n"
+    + "order\thall ivory A:3 B:2 at 1000 #B:1\n"
+  stdout = """
+    Failures
+      none
+
+    Outcomes
+      hall  committed
+
+    One at a time
+      1.  hall  takes A:3 B:2
+
+    Final stock
+      A  ivory  7 boxes  version 1  on s1 s\u{200c}2
+      B  ivory  3 boxes  version 1  on s1
+
+    Messages: 10 sent, 0 dropped, 0 repeated
+
+    """
+  expect_report(input, stdout)
 }
 
 test "an order that's outdated at its second lot commits on its next try" with scenarios {
