@@ -150,3 +150,63 @@ test mistake {
   "order x ivory A:1 at 5 confirmed 4"    => "an order can't be confirmed before it starts"
   "order x ivory A:1 at 1000000000000001" => "expected milliseconds from 0 to 10^15, and not 1000000000000001"
 }
+
+// A plan's lines, with each option left out where it has its default.
+fn write_back(plan: Plan) -> List<Text> {
+  lots = plan.lots.map(lot => {
+    servers = lot.chain.map(id => plan.server_name(id)).join(" ")
+    "lot {lot.name} {lot.opening.shade} {lot.opening.boxes} on {servers}"
+  })
+
+  failures = plan.failures.map(failure => "fail {plan.servers[failure.seat]} at {failure.at}")
+  lots + plan.orders.map(order => write_order(plan, order)) + failures
+}
+
+fn write_order(plan: Plan, order: PlannedOrder) -> Text {
+  var line = "order {order.name} {order.request.shade}"
+  match order.request.demand {
+    :named(wants) => for want in wants { line.add(" {plan.lot_name(want.lot)}:{want.boxes}") }
+    :by_shade(boxes, _) => line.add(" {boxes}")
+  }
+
+  if order.opens > 0 { line.add(" at {order.opens}") }
+  if order.confirmed > order.opens { line.add(" confirmed {order.confirmed}") }
+  if order.request.tries > 1 { line.add(" tries {order.request.tries}") }
+  if order.until is some(time) { line.add(" until {time}") }
+  line
+}
+
+// What the lines say, without white space, comments or a zero in front of a number.
+fn gist(lines: [Text]) -> List<Text> {
+  lines
+    .map(line => " {line.words().list().join(" ")}".cut_text(" #").0.replace(" 0", " "))
+    .map(line => line.replace(":0", ":"))
+    .filter(line => not line.is_blank())
+}
+
+const every_form = """
+  lot A ivory 10 on s1 s2
+  lot B ral:9001 25 on s2 s3
+  order hall ivory A:3 B:2 at 5 confirmed 900 tries 2 until 700
+  order yard ral:9001 4 at 6 confirmed 800 tries 3 until 600
+  fail s1 at 50
+  """
+
+// Wherever the character is put in a plan, that's refused, or else all that it says is kept.
+fn expect_nothing_ignored(stray: Char) {
+  for at in 1..=every_form.size {
+    text = "{every_form[..at]}{stray}{every_form[at..]}"
+    plan = parse(text) catch _ { continue }
+    expect gist(write_back(plan)) == gist(text.split_in(line_ends).map(line => "{line}"))
+  }
+}
+
+const line_ends = ascii_set("\r\n")
+
+expect write_back(parse(every_form)).join("\n") == every_form
+
+test "nothing in a plan is ignored but white space and comments" {
+  expect_nothing_ignored(Char(u8(each(0..128))))
+}
+
+test "nothing in a plan is ignored, in any script" (stray: Char) { expect_nothing_ignored(stray) }
