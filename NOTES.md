@@ -35,6 +35,8 @@
     order has taken nothing, and holds nothing.
 13. A plan in which no order runs out of time gives exactly the output that it gives with each
     `until` left out.
+14. Nothing in a plan is ignored but white space, an opening byte order mark, and comments that begin
+    at the start of a word.
 
 ## Other rules
 - A server is replaced only once it has really stopped, and never comes back. The nodes' rules rely

@@ -43,7 +43,7 @@ It exits with 0 even if orders are rejected, with 2 for a bad plan or option, wi
 check of the run fails, and with 101 if its output can't be written.
 
 ## Plans
-Each line is one of these, and `#` starts a comment. Times are simulated milliseconds.
+Each line is one of these. Times are simulated milliseconds.
 
 | Line | Meaning |
 |-|-|
@@ -51,6 +51,9 @@ Each line is one of these, and `#` starts a comment. Times are simulated millise
 | `order NAME SHADE LOT:BOXES... [at MS] [confirmed MS] [tries N] [until MS]` | An order that reads its lots' versions from `at` (0 by default), and is placed once it has them, but not before `confirmed`. |
 | `order NAME SHADE BOXES [at MS] [confirmed MS] [tries N] [until MS]` | The same, but its clerk reads every lot of that shade, wherever the plan lists it, and chooses among them. |
 | `fail SERVER at MS` | That server, or its latest replacement, stops and loses all that it knew. |
+
+A `#` at the start of a word begins a comment, and a word with one further in, such as `rack#1`, is
+refused. Every word after `on`, up to a comment, is a server.
 
 ### Ordering by shade
 The clerk takes from as few lots as it can. If some lot has all that's still needed, it takes that

@@ -1,4 +1,5 @@
-// A plan says what to simulate. Each of its lines is one of these, and # starts a comment:
+// A plan says what to simulate. A # at the start of a word begins a comment, and each line is one
+// of these:
 //
 //     lot NAME SHADE BOXES on SERVER...
 //     order NAME SHADE LOT:BOXES... [at MS] [confirmed MS] [tries N] [until MS]
@@ -51,8 +52,7 @@ pub fn parse(text: Str, default_tries: TryNumber = 1) -> Plan {
 
   // `lines` doesn't split at a lone CR, which `words` would then take for a space.
   for index, line in text.replace("\r\n", "\n").replace("\r", "\n").lines() {
-    (content, _) = line.cut('#')
-    parser.add_line(content.words().list()) catch problem {
+    parser.add_line(words_before_comment(line)) catch problem {
       fail Mistake { line_number: index + 1, message: problem.message }
     }
   }
@@ -81,6 +81,16 @@ fn Plan.find_lots_of_shades(edit self) {
 
 type Problem { message: Text }
 
+fn words_before_comment(line: Str) -> List<Str> {
+  var words = List<Str>()
+  for word in line.words() {
+    if word.starts_with("#") { break }
+    words.push(word)
+  }
+
+  words
+}
+
 type Parser {
   default_tries: TryNumber,
   plan: Plan = Plan {},
@@ -94,6 +104,10 @@ type Parser {
 fn Parser.add_line(edit self, words: [Str]) {
   if words.any(word => word.char_list().any(c => c.is_unsafe_to_print())) {
     fail Problem { message: "a word has a character that can't be printed" }
+  }
+
+  if words.first_where(word => word.has('#')) is some(word) {
+    fail Problem { message: "a # can only start a comment, and can't be inside {word}" }
   }
 
   match words {
