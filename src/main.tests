@@ -94,6 +94,16 @@ test "a # inside a word exits with 2" with scenarios {
   expect_refusal(input, message)
 }
 
+test "an order whose shade was forgotten exits with 2" with scenarios {
+  lots = "lot A ivory 10 on s1\nlot B ivory 10 on s2\n"
+  (orders, line_number) = each(
+    ("order hall A:2 B:1\n", 3),
+    ("order bath ivory A:1\n\norder hall A:2 5 at 1000\nlot C ivory 4 on s1\n", 5),
+  )
+  message = "order hall seems to lack its shade, since no lot has the shade A:2"
+  expect_refusal(lots + orders, "line {line_number}: {message}")
+}
+
 // Runs a plan on a network that loses and repeats nothing.
 fn expect_report(input: Str, stdout: Str, options: Str = "") {
   with_tool(() => {
@@ -123,6 +133,40 @@ test "a comment starts at the start of a word, and may have anything in it" with
       B  ivory  3 boxes  version 1  on s1
 
     Messages: 10 sent, 0 dropped, 0 repeated
+
+    """
+  expect_report(input, stdout)
+}
+
+test "a shade may have a colon if some lot has it, and needn't be any lot's otherwise"
+    with scenarios {
+  input = """
+    lot A ivory 10 on s1
+    order hall ral:9001 4 at 1000
+    lot B ral:9001 9 on s1 s2
+    order bath ral:9001 B:2 at 2000
+    order den ral:9001 A:1 at 3000
+    order yard blue 5 at 4000
+    """
+  stdout = """
+    Failures
+      none
+
+    Outcomes
+      hall  committed
+      bath  committed
+      den   rejected   wrong shade: A is ivory
+      yard  rejected   short: the blue lots have only 0 boxes
+
+    One at a time
+      1.  hall  takes B:4
+      2.  bath  takes B:2 after hall
+
+    Final stock
+      A  ivory     10 boxes  version 0  on s1
+      B  ral:9001  3 boxes   version 2  on s1 s2
+
+    Messages: 16 sent, 0 dropped, 0 repeated
 
     """
   expect_report(input, stdout)
