@@ -48,6 +48,15 @@ pub data Mistake { line_number: Int, message: Text }
 
 // `default_tries` is for the orders that don't give their own.
 pub fn parse(text: Str, default_tries: TryNumber = 1) -> Plan {
+  // An order's LOT:BOXES never passes for its shade, unless that's really some lot's shade.
+  claim if succeeds {
+    every order in result.orders {
+      if order.request.shade.has(':') {
+        any lot in result.lots { lot.opening.shade == order.request.shade }
+      }
+    }
+  }
+
   var parser = Parser { default_tries }
 
   // `lines` doesn't split at a lone CR, which `words` would then take for a space.

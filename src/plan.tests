@@ -210,3 +210,46 @@ test "nothing in a plan is ignored but white space and comments" {
 }
 
 test "nothing in a plan is ignored, in any script" (stray: Char) { expect_nothing_ignored(stray) }
+
+table Shade | word: Str  | has_colon: Bool {
+  plain     | "ivory"    | false
+  coded     | "ral:9001" | true
+  capital   | "RAL:9001" | true
+  like_want | "A:2"      | true
+  colon     | ":"        | true
+}
+
+type ShadeLine = lot(Shade) | named(Shade) | by_shade(Shade) | blank
+
+test "a plan is refused at the first order whose shade has a colon and is no lot's" (
+  lines: List<ShadeLine>,
+) {
+  var text: Text = two_lots
+  for index, line in lines {
+    text.add(match line {
+      :lot(shade) => "lot L{index} {shade.word} 5 on s1\n"
+      :named(shade) => "order o{index} {shade.word} B:1\n"
+      :by_shade(shade) => "order o{index} {shade.word} 5 at 9\n"
+      :blank => "\n"
+    })
+  }
+
+  culprit = lines.find_where(line => {
+    line is :named(shade) | :by_shade(shade) and shade.has_colon and not lines.has(:lot(shade))
+  })
+
+  expect refused_at(text) == culprit.map(index => index + 3)
+}
+
+// Returns the mistake's line number, or none if the plan is accepted.
+fn refused_at(text: Str) -> Int? {
+  _ = parse(text) catch mistake { return mistake.line_number }
+  none
+}
+
+test "any order is refused if its shade is left out" {
+  demand = each("A:2", "A:2 B:1", "B:1 A:2", "5")
+  options = each("", "at 5", "confirmed 5", "tries 2", "until 5", "at 5 confirmed 6")
+  expect refused_at("{two_lots}order hall ivory {demand} {options}") is none
+  expect refused_at("{two_lots}order hall {demand} {options}") == 3
+}
