@@ -55,6 +55,10 @@ Each line is one of these. Times are simulated milliseconds.
 A `#` at the start of a word begins a comment, and a word with one further in, such as `rack#1`, is
 refused. Every word after `on`, up to a comment, is a server.
 
+An order whose shade has a colon is refused, unless some lot, anywhere in the plan, has exactly that
+shade. So `order hall A:2 B:1`, which lacks its shade, is refused, and a shade such as `ral:9001`
+works.
+
 ### Ordering by shade
 The clerk takes from as few lots as it can. If some lot has all that's still needed, it takes that
 from the smallest such lot. Otherwise it empties the largest, and repeats. Ties go to the lot that's

@@ -61,13 +61,27 @@ pub fn parse(text: Str, default_tries: TryNumber = 1) -> Plan {
 
   // `lines` doesn't split at a lone CR, which `words` would then take for a space.
   for index, line in text.replace("\r\n", "\n").replace("\r", "\n").lines() {
-    parser.add_line(words_before_comment(line)) catch problem {
+    parser.add_line(index + 1, words_before_comment(line)) catch problem {
       fail Mistake { line_number: index + 1, message: problem.message }
     }
   }
 
   parser.plan.find_lots_of_shades()
+  if parser.plan.order_without_shade() is some(order) {
+    shade = order.request.shade
+    fail Mistake {
+      line_number: parser.order_lines[order.name],
+      message: "order {order.name} seems to lack its shade, since no lot has the shade {shade}",
+    }
+  }
+
   parser.plan
+}
+
+// Returns the first order whose shade looks like LOT:BOXES, and is no lot's.
+fn Plan.order_without_shade(self) -> read PlannedOrder? {
+  shades = Set.of(@lots.map(lot => lot.opening.shade))
+  @orders.first_where(order => order.request.shade.has(':') and not shades.has(order.request.shade))
 }
 
 // This waits for the end of the plan, since an order by shade may come before its lots.
@@ -105,12 +119,12 @@ type Parser {
   plan: Plan = Plan {},
   lot_ids: Map<Text, LotId> = Map(),
   server_ids: Map<Text, ServerId> = Map(),
-  order_names: Set<Text> = Set(),
+  order_lines: Map<Text, Int> = Map(),  // Each order's line number, by its name.
   sole_holders: Set<ServerId> = Set(),  // The servers that have some lot's only replica.
   failing: Set<ServerId> = Set(),
 }
 
-fn Parser.add_line(edit self, words: [Str]) {
+fn Parser.add_line(edit self, line_number: Int, words: [Str]) {
   if words.any(word => word.char_list().any(c => c.is_unsafe_to_print())) {
     fail Problem { message: "a word has a character that can't be printed" }
   }
@@ -123,7 +137,7 @@ fn Parser.add_line(edit self, words: [Str]) {
     [] => {}
     ["lot", name, shade, boxes, "on", _, ..] => @add_lot(name, shade, boxes, words[5..])
     ["lot", ..] => fail Problem { message: "expected lot NAME SHADE BOXES on SERVER..." }
-    ["order", name, shade, ..] => @add_order(name, shade, words[3..])
+    ["order", name, shade, ..] => @add_order(line_number, name, shade, words[3..])
     ["order", ..] => fail malformed_order()
     ["fail", server, "at", time] => @add_failure(server, time)
     ["fail", ..] => fail Problem { message: "expected fail SERVER at MS" }
@@ -170,8 +184,8 @@ fn Parser.check_no_lot_is_lost(self, id: ServerId) {
   }
 }
 
-fn Parser.add_order(edit self, name: Str, shade: Str, words: [Str]) {
-  if @order_names.has(name) { fail Problem { message: "there's already an order {name}" } }
+fn Parser.add_order(edit self, line_number: Int, name: Str, shade: Str, words: [Str]) {
+  if @order_lines.has(name) { fail Problem { message: "there's already an order {name}" } }
 
   options_start =
     words.find_where(word => word is "at" | "confirmed" | "tries" | "until") else words.size
@@ -191,7 +205,7 @@ fn Parser.add_order(edit self, name: Str, shade: Str, words: [Str]) {
   }
 
   request = Request { shade, demand, tries }
-  @order_names.add(name)
+  @order_lines[name] = line_number
   @plan.orders.push(PlannedOrder { name, request, opens, confirmed, until })
 }
 
