@@ -104,6 +104,15 @@ test "an order whose shade was forgotten exits with 2" with scenarios {
   expect_refusal(lots + orders, "line {line_number}: {message}")
 }
 
+test "a pasted space exits with 2, and so does a second byte-order mark" with scenarios {
+  (input, line_number, code) = each(
+    ("lot A ivory\u{a0} 10 on s1\norder hall ivory A:1\n", 1, "U+00A0"),
+    ("lot A ivory 10 on s1\norder hall ivory\u{200b} A:1\n", 2, "U+200B"),
+    ("\u{feff}\u{feff}lot A ivory 10 on s1\n", 1, "U+FEFF"),
+  )
+  expect_refusal(input, "line {line_number}: {code} is invisible, and can only be in a comment")
+}
+
 // Runs a plan on a network that loses and repeats nothing.
 fn expect_report(input: Str, stdout: Str, options: Str = "") {
   with_tool(() => {
