@@ -253,3 +253,35 @@ test "any order is refused if its shade is left out" {
   expect refused_at("{two_lots}order hall ivory {demand} {options}") is none
   expect refused_at("{two_lots}order hall {demand} {options}") == 3
 }
+
+// These are written out, so that the test doesn't share the code's tables.
+fn cannot_be_seen(code: Int) -> Bool {
+  code is 0xa0 | 0x1680 | 0x2000..=0x200a | 0x202f | 0x205f | 0x3000
+    or code is 0xad | 0x200b | 0x2060 | 0xfeff
+}
+
+test "a name may have any printable character but a space, a # and those that can't be seen" {
+  set_time_limit(120s)
+  for code in 0..=0x10ffff {
+    c = Char.of(u32(code)) else continue
+    is_allowed = not (cannot_be_seen(code) or c.is_unsafe_to_print() or c is ' ' | '#')
+    expect (code, refused_at("lot A iv{c}ory 1 on s1") is none) == (code, is_allowed)
+  }
+}
+
+test "a character that can't be seen is refused by its code, anywhere but in a comment" {
+  code = each(List.filled_by(0x10000, n => n).filter(n => cannot_be_seen(n)))
+  c = Char.of(u32(code)) else panic("each of those is a character")
+  for at in 0..=every_form.size {
+    (before, after) = (every_form[..at], every_form[at..])
+    expect refused_at("{before} #{c}\n{after}") == refused_at("{before}\n{after}")
+    if at == 0 and code == 0xfeff {
+      expect parse("{c}{after}") == parse(after)
+    } else {
+      line_number = before.count("\n") + 1
+      message = "U+{code.hex(4).upper_ascii()} is invisible, and can only be in a comment"
+      expect parse("{before}{c}{after}") fails Mistake(mistake)
+        and mistake == Mistake { line_number, message }
+    }
+  }
+}
