@@ -65,5 +65,5 @@
   names each lot once, for at least one box. Names and shades are compared exactly, case included.
 - An order that seems to lack its shade is found only once the whole plan has been read, so any other
   mistake is reported first, even on a later line.
-- A plan's lines end in LF, CR LF or CR.
+- A plan's lines end in LF, CR LF or CR. A form feed counts as a space.
 - Counts are below 2^63 and times are at most 10^15 ms. `--drop` is at most 99, so that a run ends.

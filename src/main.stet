@@ -52,7 +52,7 @@ fn main() -> u8 {
 fn run(file: cli.FileOrDash, options: RunOptions) -> u8 {
   bytes = io.reader_or_stdin(file.path()).read_all() catch e { return refuse("{e}") }
   text = bytes.utf8() else return refuse("the plan isn't UTF-8")
-  parsed = plan.parse(text.trim_prefix("\u{feff}"), options.tries) catch mistake {
+  parsed = plan.parse(text, options.tries) catch mistake {
     return refuse("line {mistake.line_number}: {mistake.message}")
   }
 

@@ -5,6 +5,7 @@
 //     order NAME SHADE LOT:BOXES... [at MS] [confirmed MS] [tries N] [until MS]
 //     order NAME SHADE BOXES [at MS] [confirmed MS] [tries N] [until MS]
 //     fail SERVER at MS
+import unicode
 import ./orders { Demand, LotId, OrderId, Quantity, Request, TryNumber, Want }
 import ./roster { Chain, ServerId }
 import ./stock { Count, Lot }
@@ -59,7 +60,8 @@ pub fn parse(text: Str, default_tries: TryNumber = 1) -> Plan {
 
   var parser = Parser { default_tries }
 
-  // `lines` doesn't split at a lone CR, which `words` would then take for a space.
+  // `lines` drops an opening byte order mark. It doesn't split at a lone CR, which `words` would
+  // then take for a space.
   for index, line in text.replace("\r\n", "\n").replace("\r", "\n").lines() {
     parser.add_line(index + 1, words_before_comment(line)) catch problem {
       fail Mistake { line_number: index + 1, message: problem.message }
@@ -125,14 +127,7 @@ type Parser {
 }
 
 fn Parser.add_line(edit self, line_number: Int, words: [Str]) {
-  if words.any(word => word.char_list().any(c => c.is_unsafe_to_print())) {
-    fail Problem { message: "a word has a character that can't be printed" }
-  }
-
-  if words.first_where(word => word.has('#')) is some(word) {
-    fail Problem { message: "a # can only start a comment, and can't be inside {word}" }
-  }
-
+  check_characters(words)
   match words {
     [] => {}
     ["lot", name, shade, boxes, "on", _, ..] => @add_lot(name, shade, boxes, words[5..])
@@ -143,6 +138,30 @@ fn Parser.add_line(edit self, line_number: Int, words: [Str]) {
     ["fail", ..] => fail Problem { message: "expected fail SERVER at MS" }
     [word, ..] => fail Problem { message: "expected lot, order or fail, and not {word}" }
   }
+}
+
+fn check_characters(words: [Str]) {
+  for word in words {
+    for c in word.chars {
+      if c.is_unsafe_to_print() {
+        fail Problem { message: "a word has a character that can't be printed" }
+      }
+
+      if is_invisible(c) {
+        code = "U+{Int(c).hex(4).upper_ascii()}"
+        fail Problem { message: "{code} is invisible, and can only be in a comment" }
+      }
+    }
+  }
+
+  if words.first_where(word => word.has('#')) is some(word) {
+    fail Problem { message: "a # can only start a comment, and can't be inside {word}" }
+  }
+}
+
+// The joiners U+200C and U+200D aren't among these, since some scripts need them in their words.
+fn is_invisible(c: Char) -> Bool {
+  c is '\u{ad}' | '\u{200b}' | '\u{2060}' | '\u{feff}' or unicode.category(c) == :space_separator
 }
 
 fn Parser.add_lot(edit self, name: Str, shade: Str, boxes: Str, servers: [Str]) {
