@@ -23,4 +23,21 @@ for shape in "--orders 100000 --failures 3000" "--orders 1000000 --failures 1000
   compare "invent $shape"
 done
 
+# A failure costs no more for the commits or rejections that its lots have seen. If just one seat
+# fails, the same old head gives every copy. If they fail in turn, each copy is of a copy.
+for replicas in 2 4; do
+  for seats in 1 $replicas; do
+    for order in "ivory A:1 B:1" "ivory A:1 B:2000000" "ivory 2"; do
+      awk -v replicas=$replicas -v seats=$seats -v order="$order" 'BEGIN {
+        for (i = 0; i < replicas; i++) servers = servers " s" i
+        print "lot A ivory 1000000 on" servers "\nlot B ivory 1000000 on" servers
+        for (i = 1; i <= 100000; i++) print "order o" i " " order " at " i "000"
+        for (i = 1; i <= 3000; i++) print "fail s" i % seats " at " i * 33333
+      }' > hard
+      grep -v '^fail' hard > easy
+      compare "orders for $order, as $seats of $replicas seats fail"
+    done
+  done
+done
+
 test -z "$failed"
