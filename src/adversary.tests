@@ -192,7 +192,7 @@ fn World.expect_step_out(self, envelope: Envelope, ticket: Ticket) {
 fn World.expect_visited(self, try_id: TryId, lot: LotId, servers: [ServerId]) {
   for id in servers {
     replica = @cluster.replica(id, lot) else continue
-    expect replica.is_held_for(try_id) or replica.verdicts.has(try_id)
+    expect replica.is_held_for(try_id) or replica.verdicts.get(try_id) is not none
   }
 }
 

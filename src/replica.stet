@@ -5,18 +5,19 @@
 // every try.
 import ./orders { LotId, OrderId, Ticket, TryId, Verdict }
 import ./stock { Lot }
+import ./verdicts { Verdicts }
 
 pub type Replica {
   pub readonly lot: Lot,
   pub readonly last_taker: OrderId? = none,  // The order that made the lot's current version.
   pub readonly held: Ticket? = none,
-  pub readonly verdicts: Map<TryId, Verdict> = Map(),
+  pub readonly verdicts: Verdicts = Verdicts.new(),
   pub readonly waiting: Map<TryId, Ticket> = Map(),  // Behind the held order, as they arrived.
 }
   // An order that was let through can still be filled, however long its verdict takes.
   claim if @held is some(ticket) { @lot.can_fill(ticket.order.shade, ticket.line()) }
   // A try that has its verdict can't take boxes again.
-  claim if @held is some(ticket) { not @verdicts.has(ticket.try_id()) }
+  claim if @held is some(ticket) { not @verdicts.as_map().has(ticket.try_id()) }
   // No order is left waiting for a lot that's free.
   claim if @held is none { @waiting.is_empty() }
   // Nothing but a verdict changes the lot.
@@ -29,16 +30,23 @@ pub type Response =
 
 pub fn Replica.new(take lot: Lot) -> Replica {
   claim result.lot == lot and result.last_taker is none
-  claim result.held is none and result.verdicts.is_empty()
+  claim result.held is none and result.verdicts.as_map().is_empty()
 
   Replica { lot }
 }
 
 // The state that a new tail starts from. The waiting orders stay behind, or the new tail could let
 // one through that this replica hasn't.
-pub fn Replica.copy_for_successor(self) -> Replica {
+pub fn Replica.copy_for_successor(edit self) -> Replica {
   claim result.is_copy_of(self)
 
+  // Giving a copy changes only how the verdicts are kept.
+  claim identical(self, Replica { ..old self, verdicts: @verdicts })
+  claim every id: TryId {
+    @verdicts.as_map().get(id) == (old @verdicts).as_map().get(id)
+  }
+
+  @verdicts.freeze()
   Replica { lot: @lot, last_taker: @last_taker, held: @held, verdicts: @verdicts }
 }
 
@@ -65,20 +73,22 @@ pub fn Replica.is_of(self, lot: LotId) -> Bool {
 // it.
 pub spec fn Replica.follows(self, earlier: Replica) -> Bool {
   (@lot == earlier.lot or @lot.version > earlier.lot.version)
-    and (every id, verdict in earlier.verdicts { @verdicts.get(id) == verdict })
-    and if earlier.held is some(held) { @held == held or @verdicts.has(held.try_id()) }
+    and (every id, verdict in earlier.verdicts.as_map() { @verdicts.as_map().get(id) == verdict })
+    and if earlier.held is some(held) { @held == held or @verdicts.as_map().has(held.try_id()) }
 }
 
 // Checks an order on its way out.
 pub fn Replica.offer(edit self, ticket: Ticket) -> Response {
   spec id = ticket.try_id()
-  spec is_new = not (old @verdicts).has(id) and not (old self).is_held_for(id)
+  spec is_new = not (old @verdicts).as_map().has(id) and not (old self).is_held_for(id)
   spec can_fill = (old @lot).can_fill(ticket.order.shade, ticket.line())
 
   // Nothing is taken on the way out, no hold is broken, and no verdict changes.
   claim @lot == old @lot and @last_taker == old @last_taker
   claim @held == if result is :pass(onward) { some(onward) } else { old @held }
-  claim every other, verdict in old @verdicts { @verdicts.get(other) == verdict }
+  claim every other, verdict in (old @verdicts).as_map() {
+    @verdicts.as_map().get(other) == verdict
+  }
 
   // An order passes exactly when the lot is free and can fill it. It gathers the last taker, and
   // nothing else.
@@ -104,12 +114,12 @@ pub fn Replica.offer(edit self, ticket: Ticket) -> Response {
   claim if is_new and ticket.line().version < @lot.version { result is :answer(:rejected(_, _)) }
 
   // The replica remembers just what it answers, and answers with what it remembers.
-  claim @verdicts.get(id) == if result is :answer(verdict) { some(verdict) } else { none }
+  claim @verdicts.as_map().get(id) == if result is :answer(verdict) { some(verdict) } else { none }
   claim every other: TryId {
-    other == id or @verdicts.get(other) == (old @verdicts).get(other)
+    other == id or @verdicts.as_map().get(other) == (old @verdicts).as_map().get(other)
   }
 
-  claim if (old @verdicts).get(id) is some(verdict) { result == :answer(verdict) }
+  claim if (old @verdicts).as_map().get(id) is some(verdict) { result == :answer(verdict) }
 
   // Any other new order joins the queue, which nobody leaves.
   claim if is_new and result is :wait { @waiting.get(id) == ticket }
@@ -133,7 +143,7 @@ pub fn Replica.offer(edit self, ticket: Ticket) -> Response {
   // Each reason lasts, so a replica that takes over from this one can't let the order through.
   // That's why an order waits for the held one, and isn't rejected for overlapping it.
   if @lot.refusal(ticket.order.shade, line) is some(reason) {
-    @verdicts[ticket.try_id()] = :rejected(line.lot, reason)
+    @verdicts.put(ticket.try_id(), :rejected(line.lot, reason))
     return :answer(:rejected(line.lot, reason))
   }
 
@@ -165,15 +175,18 @@ pub data Release { ticket: Ticket, waiting: List<Ticket> }
 pub fn Replica.settle(edit self, id: TryId, verdict: Verdict) -> Release? {
   claim (result is not none) == (old self).is_held_for(id)
   claim if result is none { identical(self, old self) }
-  claim every other, earlier in old @verdicts { @verdicts.get(other) == earlier }
+  claim every other, earlier in (old @verdicts).as_map() {
+    @verdicts.as_map().get(other) == earlier
+  }
+
   claim every other: TryId {
-    other == id or @verdicts.get(other) == (old @verdicts).get(other)
+    other == id or @verdicts.as_map().get(other) == (old @verdicts).as_map().get(other)
   }
 
   claim if result is some(release) {
     old @held == release.ticket
       and @held is none
-      and @verdicts.get(id) == verdict
+      and @verdicts.as_map().get(id) == verdict
       and release.waiting == (old @waiting).values()
   }
 
@@ -194,6 +207,6 @@ pub fn Replica.settle(edit self, id: TryId, verdict: Verdict) -> Release? {
     @last_taker = id.order
   }
 
-  @verdicts[id] = verdict
+  @verdicts.put(id, verdict)
   Release { ticket, waiting: replace(edit @waiting, Map()).values() }
 }

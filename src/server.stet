@@ -72,7 +72,7 @@ pub fn Server.receive(edit self, from: Address, message: Message, edit outbox: O
       and (old @replicas).get(lot) is some(replica)
       and replica.is_held_for(id)
       and (old self).is_way_back(lot, from) {
-    @replicas.get(lot) is some(later) and later.verdicts.get(id) == verdict
+    @replicas.get(lot) is some(later) and later.verdicts.as_map().get(id) == verdict
   }
 
   claim if (old self).tracks_holds() { @tracks_holds() }
@@ -107,7 +107,7 @@ pub fn Server.receive(edit self, from: Address, message: Message, edit outbox: O
         }
 
         invariant if (old @replicas).get(lot) is some(earlier) and earlier.is_held_for(id) {
-          @replicas.get(lot) is some(later) and later.verdicts.get(id) == verdict
+          @replicas.get(lot) is some(later) and later.verdicts.as_map().get(id) == verdict
         }
 
         invariant outbox.follows(old outbox) and every envelope in outbox.since(old outbox) {
@@ -160,8 +160,8 @@ fn Server.would_skip_successor(self, lot: LotId, sender: Address) -> Bool {
 
 // Until this server has heard of its new successor, it may act as the tail, and a copy would miss
 // the orders that it let through afterward.
-fn Server.give_copy(self, lot: LotId, asker: Address, edit outbox: Outbox) {
-  replica = @replicas.get(lot) else return
+fn Server.give_copy(edit self, lot: LotId, asker: Address, edit outbox: Outbox) {
+  edit replica = @replicas.get(lot) else return
   if @roster.successor(lot, @id) is some(successor) and asker == :server(successor) {
     outbox.send(asker, :state(lot, Frozen.of(replica.copy_for_successor())))
   }
@@ -263,7 +263,7 @@ pub spec fn Server.is_way_back(self, lot: LotId, sender: Address) -> Bool {
 pub spec fn Server.can_take(self, ticket: Ticket) -> Bool {
   @replicas.get(ticket.line().lot) is some(replica)
     and replica.held is none
-    and not replica.verdicts.has(ticket.try_id())
+    and not replica.verdicts.as_map().has(ticket.try_id())
     and replica.lot.can_fill(ticket.order.shade, ticket.line())
 }
 
@@ -321,7 +321,7 @@ pub spec fn Server.may_relay(self, envelope: Envelope, tickets: [Ticket]) -> Boo
 
 pub spec fn Server.verdict_on(self, ticket: Ticket) -> Verdict? {
   replica = try @replicas.get(ticket.line().lot)
-  replica.verdicts.get(ticket.try_id())
+  replica.verdicts.as_map().get(ticket.try_id())
 }
 
 pub spec fn Server.is_next_hop(self, held: Ticket, server: ServerId, onward: Ticket) -> Bool {
