@@ -40,4 +40,16 @@ for replicas in 2 4; do
   done
 done
 
+# An order that clears out a shade is no slower for having to come after an order on each lot.
+awk 'BEGIN {
+  for (i = 1; i <= 10000; i++) {
+    print "lot L" i " ivory 10 on s" i % 5 " s" (i + 1) % 5
+    print "order o" i " ivory L" i ":1"
+  }
+  print "order all ivory 90000 at 60000"
+}' > hard
+grep -v '^order o' hard > easy
+compare "an order for 10,000 used lots"
+grep -q ' all  *takes L1:9 .* L10000:9 after o1 .* o10000$' report
+
 test -z "$failed"
