@@ -20,6 +20,14 @@ pub type Message =
 
 pub data Envelope { from: Address, to: Address, message: Message }
 
+// A message may be sent millions of times, and what it carries is kept all along a chain. So any
+// part of one that grows with the plan has to be shared, and not copied.
+pub fn Envelope.duplicate(self) -> Envelope {
+  claim never allocates
+
+  self
+}
+
 // The messages that a node sends in one step.
 pub type Outbox { from: Address, pub readonly envelopes: List<Envelope> = [] }
 

@@ -138,7 +138,7 @@ fn Simulator.try_crash(edit self, seat: Size, watch: fn(Int, Event)) {
 fn Simulator.send(edit self, envelope: Envelope, watch: fn(Int, Event)) {
   delays = @network.carry()
   if delays.is_empty() { watch(@agenda.now, :dropped(envelope)) }
-  for delay in delays { @agenda.add(delay, :deliver(envelope)) }
+  for delay in delays { @agenda.add(delay, :deliver(envelope.duplicate())) }
   @start_timer(envelope.from)
 }
 

@@ -52,4 +52,22 @@ grep -v '^order o' hard > easy
 compare "an order for 10,000 used lots"
 grep -q ' all  *takes L1:9 .* L10000:9 after o1 .* o10000$' report
 
+# The same goes for an order that names its lots, whether it commits or turns back at the last of
+# them, and as servers fail under it.
+for last in 9 11; do
+  for failures in 0 20; do
+    awk -v last=$last -v failures=$failures 'BEGIN {
+      for (i = 1; i <= 4000; i++) {
+        print "lot L" i " ivory 10 on s" i % 5 " s" (i + 1) % 5
+        print "order o" i " ivory L" i ":1"
+        wants = wants " L" i ":" (i < 4000 ? 9 : last)
+      }
+      print "order all ivory" wants " at 60000"
+      for (i = 1; i <= failures; i++) print "fail s" i % 5 " at " 60000 + i * 10000
+    }' > hard
+    grep -v '^order o' hard > easy
+    compare "an order for 4,000 used lots, with $last boxes from the last and $failures failures"
+  done
+done
+
 test -z "$failed"
