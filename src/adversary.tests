@@ -396,7 +396,8 @@ fn expect_exact_constraints(outcomes: [Outcome], sequence: [OrderId]) {
   for id in sequence {
     outcome = outcomes[Int(id)]
     expected = Set.of(order_of(outcome).lines.filter_map(line => last_takers.get(line.lot)))
-    expect outcome is :decided(_, :committed(after)) and after.sorted() == expected.keys().sorted()
+    expect outcome is :decided(_, :committed(after))
+      and after.list().sorted() == expected.keys().sorted()
     for line in order_of(outcome).lines { last_takers[line.lot] = id }
   }
 }
@@ -542,8 +543,9 @@ type Sighting =
 
 fn World.has_seen(self, sighting: Sighting) -> Bool {
   match sighting {
-    :commit_after_two_orders =>
-      @ever_sent.any(sent => sent.message is :answer(_, :committed([_, _, ..])))
+    :commit_after_two_orders => @ever_sent.any(
+      sent => sent.message is :answer(_, :committed(after)) and after.list().size >= 2
+    )
     :outdated_past_first_lot => @late_refusals().any(reason => reason is :outdated(_, _))
     :short_past_first_lot => @late_refusals().any(reason => reason is :short(_))
     :wrong_shade_past_first_lot => @late_refusals().has(:wrong_shade)

@@ -112,7 +112,7 @@ fn follow_constraints(outcomes: [Outcome]) -> List<Order> {
   claim if succeeds { lists_each_commit_once(outcomes, result) }
 
   earlier = outcomes.map(outcome => match outcome {
-    :decided(_, :committed(after)) => after.map(id => Int(id))
+    :decided(_, :committed(after)) => after.list().map(id => Int(id))
     :decided(_, :rejected(_, _)) | :unplaced(_, _) | :late(_) => []
   })
 

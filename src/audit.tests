@@ -1,3 +1,4 @@
+import ./helpers { committed_after }
 import ./orders { Quantity, Verdict, Version }
 
 // Each of these orders wants boxes from the only lot, which starts with 10.
@@ -6,7 +7,7 @@ fn outcome(id: Int, boxes: Quantity, version: Version, take verdict: Verdict) ->
   :decided(Order { id: OrderId(id), shade: "ivory", lines }, verdict)
 }
 
-fn after(ids: [Int]) -> Verdict { :committed(ids.map(id => OrderId(id))) }
+fn after(ids: [Int]) -> Verdict { committed_after(ids.map(id => OrderId(id))) }
 
 fn lot_without(takes: [Quantity]) -> Lot {
   var lot = Lot.new("ivory", 10)

@@ -41,7 +41,7 @@ pub type Clerk {
       and ticket.order.try_number == @try_number
       and ticket.order.is_for(@request)
       and ticket.step == 0
-      and ticket.after.is_empty()
+      and ticket.after.ids().is_empty()
   }
   claim if @stage is :answered(:decided(order, _)) {
     order.id == @id and order.try_number == @try_number and order.is_for(@request)

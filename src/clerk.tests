@@ -1,3 +1,4 @@
+import ./helpers { committed_after }
 import ./orders { Version, Want }
 import ./roster { ServerId }
 
@@ -11,7 +12,7 @@ fn answered_clerk(server: ServerId) -> Clerk {
   var outbox = Outbox.new(:clerk(OrderId(0)))
   clerk.receive(reply(1, 0), edit outbox)
   clerk.confirm(edit outbox)
-  clerk.receive(:answer(1, :committed([])), edit outbox)
+  clerk.receive(:answer(1, committed_after([])), edit outbox)
   expect clerk.outcome() is not none
   clerk
 }
@@ -54,7 +55,8 @@ test "an outdated order is read and placed again, until its tries run out" {
 
 test "a commit, a shortage and a wrong shade are final" {
   var clerk = waiting_clerk(2)
-  verdict: Verdict = each(:committed([]), :rejected(lot, :short(0)), :rejected(lot, :wrong_shade))
+  verdict: Verdict =
+    each(committed_after([]), :rejected(lot, :short(0)), :rejected(lot, :wrong_shade))
   expect clerk.replies(:answer(1, verdict)) == []
   expect clerk.replies(:answer(1, outdated)) == []
   expect clerk.outcome()?.verdict() == verdict
@@ -124,13 +126,13 @@ test "a clerk that gives up on a placed try repeats it, and is late if it's reje
 test "a try that was placed in time may still commit" {
   var clerk = waiting_clerk(2)
   clerk.give_up()
-  expect clerk.replies(:answer(1, :committed([]))) == []
-  expect clerk.outcome()?.verdict() == :committed([])
+  expect clerk.replies(:answer(1, committed_after([]))) == []
+  expect clerk.outcome()?.verdict() == committed_after([])
 }
 
 test "an order that has its answer isn't given up" {
   var clerk = waiting_clerk(1)
-  _ = clerk.replies(:answer(1, each(:committed([]), outdated)))
+  _ = clerk.replies(:answer(1, each(committed_after([]), outdated)))
   before = copy clerk
   clerk.give_up()
   expect clerk == before

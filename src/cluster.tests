@@ -1,3 +1,4 @@
+import ./helpers { committed_after }
 import ./orders { Quantity, Verdict, Want }
 
 // Three lots of 10 boxes, on two servers each. The last is of another shade.
@@ -42,9 +43,9 @@ fn Cluster.boxes(self) -> List<List<Int>> {
 test "an order takes from every replica of its lots, and the next one comes after it" {
   var cluster = three_lots()
   cluster.read(0, ivory([(0, 4), (1, 5)]))
-  expect cluster.place(0) == :committed([])
+  expect cluster.place(0) == committed_after([])
   cluster.read(1, ivory([(1, 5)]))
-  expect cluster.place(1) == :committed([OrderId(0)])
+  expect cluster.place(1) == committed_after([OrderId(0)])
   expect cluster.boxes() == [[6, 6], [0, 0], [10, 10]]
 }
 
@@ -63,7 +64,7 @@ test "of two orders that race on the same versions, one commits and the other is
   cluster.read(1, ivory([(1, 2)]))
   _ = cluster.drain(cluster.confirm(OrderId(0)) + cluster.confirm(OrderId(1)))
   expect cluster.verdict(0) == :rejected(LotId(1), :outdated(0, 1))
-  expect cluster.verdict(1) == :committed([])
+  expect cluster.verdict(1) == committed_after([])
   expect cluster.boxes() == [[10, 10], [8, 8], [10, 10]]
 }
 
@@ -76,7 +77,7 @@ test "a clerk asks again for just what was lost, and is quiet once it has its an
   expect cluster.retry(clerk) == [reads[1]]
 
   _ = cluster.drain(cluster.retry(clerk))
-  expect cluster.verdict(0) == :committed([])
+  expect cluster.verdict(0) == committed_after([])
   expect cluster.retry(clerk) == []
 }
 
@@ -101,7 +102,7 @@ test "an order commits once, whichever server of its chain fails, and at whateve
   cluster.crash(failed)
   _ = cluster.drain(cluster.replace(failed) + each(in_flight, []))
   cluster.recover()
-  expect cluster.verdict(0) == :committed([])
+  expect cluster.verdict(0) == committed_after([])
   expect cluster.boxes() == [[6, 6], [5, 5], [10, 10]]
 }
 
@@ -131,9 +132,9 @@ test "verdicts and constraints outlive all of a lot's first servers" {
   }
 
   replies = cluster.deliver(Envelope { ..placed, to: :server(ServerId.first(0).replacement()) })
-  expect replies.map(reply => reply.message) == [:answer(1, :committed([]))]
+  expect replies.map(reply => reply.message) == [:answer(1, committed_after([]))]
   cluster.read(1, ivory([(0, 1)]))
-  expect cluster.place(1) == :committed([OrderId(0)])
+  expect cluster.place(1) == committed_after([OrderId(0)])
   expect cluster.boxes()[0] == [5, 5]
 }
 
@@ -156,12 +157,12 @@ test "an order that starts after another's answer isn't outdated by it, even at 
 
   _ = cluster.drain(late)
   if cluster.verdict(0) is none { cluster.recover() }
-  expect cluster.verdict(0) == :committed([])
+  expect cluster.verdict(0) == committed_after([])
 
   cluster.read(1, ivory([(0, 1)]))
   _ = cluster.place(1)
   cluster.recover()
-  expect cluster.verdict(1) == :committed([OrderId(0)])
+  expect cluster.verdict(1) == committed_after([OrderId(0)])
 }
 
 type Seat = Size where it <= 4

@@ -1,6 +1,7 @@
 // These tests run the real main on a simulated machine.
 import server/scenarios { CommandResult, run_command }
 import ./clerk { Outcome }
+import ./helpers { committed_after }
 import ./orders { LotId, OrderId, Verdict }
 
 const showroom: [u8] = embed "../examples/showroom.plan"
@@ -619,7 +620,7 @@ fn main_with_bug(bug: Bug) -> u8 {
     :tail_behind => ended.copies[1][1] = parsed.lots[1].opening
     :rejected_but_taken => overrule(edit ended.outcomes[1], :rejected(LotId(1), :wrong_shade))
     :first_is_lost => overrule(edit ended.outcomes[0], :rejected(LotId(1), :wrong_shade))
-    :each_comes_first => overrule(edit ended.outcomes[0], :committed([OrderId(1)]))
+    :each_comes_first => overrule(edit ended.outcomes[0], committed_after([OrderId(1)]))
   }
 
   conclude(parsed, ended)

@@ -1,4 +1,5 @@
 // What an order asks for, and the answers that it can get.
+import ./constraints { Constraints }
 
 // An order's or a lot's position in the plan. Every chain visits its lots in the order of their
 // ids.
@@ -72,14 +73,14 @@ pub spec fn Order.is_for(self, request: Request) -> Bool {
 pub type Refusal = outdated(read: Version, current: Version) | wrong_shade | short(has: Int)
 
 // A committed order comes `after` the orders that made the versions which it read.
-pub type Verdict = committed(after: List<OrderId>) | rejected(lot: LotId, reason: Refusal)
+pub type Verdict = committed(after: Constraints) | rejected(lot: LotId, reason: Refusal)
 
 // An order on its way out. It has reached line `step`, and has gathered the orders in `after`.
-pub data Ticket { order: Frozen<Order>, step: Size, after: List<OrderId> }
+pub data Ticket { order: Frozen<Order>, step: Size, after: Constraints }
   where step < order.lines.size
 
 pub fn Ticket.new(take order: Order) -> Ticket {
-  Ticket { order: Frozen.of(order), step: 0, after: [] }
+  Ticket { order: Frozen.of(order), step: 0, after: Constraints.new() }
 }
 
 pub fn Ticket.try_id(self) -> TryId {

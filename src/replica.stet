@@ -96,7 +96,7 @@ pub fn Replica.offer(edit self, ticket: Ticket) -> Response {
   claim if result is :pass(onward) {
     onward.order == ticket.order
       and onward.step == ticket.step
-      and onward.after == gathered(ticket.after, @last_taker)
+      and onward.after.ids() == gathered(ticket.after.ids(), @last_taker)
   }
 
   // A new order is answered exactly when the lot can't fill it, at this version or any later one.
@@ -127,8 +127,9 @@ pub fn Replica.offer(edit self, ticket: Ticket) -> Response {
     other == id or @waiting.get(other) == (old @waiting).get(other)
   }
 
-  if @verdicts.get(ticket.try_id()) is some(verdict) { return :answer(verdict) }
+  // On a long chain, nearly every offer repeats the held order, so that's tested first.
   if @is_held_for(ticket.try_id()) { return :wait }
+  if @verdicts.get(ticket.try_id()) is some(verdict) { return :answer(verdict) }
 
   line = ticket.line()
   if line.version > @lot.version {

@@ -1,6 +1,7 @@
+import ./helpers { committed_after, constraints_of }
 import ./orders { Line, LotId, Order, Quantity, Version }
 
-const committed: Verdict = :committed([])
+const committed: Verdict = committed_after([])
 const rejected_elsewhere: Verdict = :rejected(LotId(1), :wrong_shade)
 
 fn ten_boxes() -> Replica { Replica.new(Lot.new("ivory", 10)) }
@@ -50,7 +51,8 @@ test "an order that read a newer version waits for it, and comes after the order
   var replica = held_replica()
   expect replica.offer(ticket(2, 6, 1)) == :wait
   _ = replica.settle(first_try(1), committed)
-  expect replica.offer(ticket(2, 6, 1)) == :pass(Ticket { ..ticket(2, 6, 1), after: [OrderId(1)] })
+  expect replica.offer(ticket(2, 6, 1))
+    == :pass(Ticket { ..ticket(2, 6, 1), after: constraints_of([OrderId(1)]) })
 }
 
 test "a repeated order gets the same reason, even after the lot has changed" {

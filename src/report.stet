@@ -78,7 +78,7 @@ fn sequence_rows(plan: Plan, run: Run, sequence: [Order]) -> List<List<Text>> {
     lines = order.lines.map(line => "{plan.lot_name(line.lot)}:{line.boxes}").join(" ")
     :decided(_, :committed(after)) =
       run.outcomes[Int(order.id)] else panic("the sequence has only commits")
-    ["{index + 1}.", plan.order_name(order.id), "takes {lines}{constraints(plan, after)}"]
+    ["{index + 1}.", plan.order_name(order.id), "takes {lines}{constraints(plan, after.list())}"]
   })
 }
 

@@ -1,3 +1,4 @@
+import ./helpers { committed_after }
 import ./messages { Envelope }
 import ./orders { Line, Order, OrderId }
 import ./stock { Lot }
@@ -6,7 +7,7 @@ const first_lot = LotId(0)
 const second_lot = LotId(1)
 const order = OrderId(7)
 const first_try = TryId { order, number: 1 }
-const committed: Verdict = :committed([])
+const committed: Verdict = committed_after([])
 
 // Servers 0 and 1 hold the first lot, and servers 2 and 3 hold the second.
 fn server(number: Size) -> Server {

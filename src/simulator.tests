@@ -1,5 +1,6 @@
 import random
 import ./audit
+import ./helpers { committed_after }
 import ./messages { Message }
 import ./network { DropPercent }
 import ./orders { Refusal, Verdict }
@@ -34,10 +35,10 @@ test "orders that are far apart get the same outcomes, whatever is lost" (seed: 
     seed,
   )
   verdicts = ended.verdicts()
-  expect verdicts[0] == :committed([])
+  expect verdicts[0] == committed_after([])
   expect verdicts[1] is :rejected(lot, :outdated(_, 2)) and lot == LotId(2)
   expect verdicts[2] == :rejected(LotId(1), :short(10))
-  expect verdicts[3] == :committed([OrderId(0)])
+  expect verdicts[3] == committed_after([OrderId(0)])
   expect ended.boxes() == [[0, 0], [10, 10], [7, 7]]
 }
 
@@ -66,7 +67,7 @@ test "a seed repeats its run" (seed: Int) {
 test "servers that are all told to fail at once take turns, and no lot is lost" (seed: Int) {
   failures = "fail s1 at 30\nfail s2 at 30\nfail s3 at 30\nfail s1 at 30"
   ended = run_text("order x ivory A:1 B:2 C:3\n{failures}", seed)
-  expect ended.verdicts() == [:committed([])]
+  expect ended.verdicts() == [committed_after([])]
   expect ended.boxes() == [[9, 9], [8, 8], [7, 7]]
   expect ended.failures.size == 4 and ended.failures.count(failure => failure.at == 30) == 1
   expect ended.chains.all(chain => chain.all(server => server.generation > 1))
@@ -106,7 +107,7 @@ fn plan_with_verdicts(edit rng: random.Rng) -> (Text, List<Verdict>) {
       if takers[lot].last() is some(taker) { after.push_unique(taker) }
     }
 
-    verdicts.push(rejection else :committed(after))
+    verdicts.push(rejection else committed_after(after))
     if rejection is not none { continue }
     for (lot, count) in wants {
       boxes[lot] -= count

@@ -56,7 +56,7 @@ fn describe_message(plan: Plan, to: Address, message: Message) -> Text {
     }
     :prepare(ticket) => {
       lot = plan.lot_name(ticket.line().lot)
-      "check {plan.order_name(ticket.order.id)} on {lot}{report.constraints(plan, ticket.after)}"
+      "check {plan.order_name(ticket.order.id)} on {lot}{report.constraints(plan, ticket.after.list())}"
     }
     :settle(lot, id, verdict) => {
       action = if verdict is :committed(_) { "commit" } else { "reject" }
