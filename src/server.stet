@@ -115,7 +115,14 @@ pub fn Server.receive(edit self, from: Address, message: Message, edit outbox: O
         }
 
         prove (old self).tickets_for(message).has(ticket)
+        spec before = self
+        spec sent = outbox
         @prepare(ticket, edit outbox)
+        prove every envelope in sent.since(old outbox) {
+          @may_relay(envelope, (old self).tickets_for(message))
+        } by {
+          may_still_relay(before, self, envelope, (old self).tickets_for(message))
+        }
       }
     }
     :announce(announced) => {
@@ -316,6 +323,23 @@ pub spec fn Server.may_relay(self, envelope: Envelope, tickets: [Ticket]) -> Boo
       @verdict_on(ticket) == verdict and @is_hop_back(ticket, verdict, envelope)
     }
     else => false
+  }
+}
+
+// What a server was right to send stays so, while it keeps its roster, its holds and its verdicts.
+proof fn may_still_relay(before: Server, after: Server, envelope: Envelope, tickets: [Ticket]) {
+  require before.may_relay(envelope, tickets)
+  require after.id == before.id and identical(after.roster, before.roster)
+  require every lot, replica in before.replicas {
+    after.replicas.get(lot) is some(later)
+      and later.follows(replica)
+      and (replica.held is none or later.held == replica.held)
+  }
+
+  claim after.may_relay(envelope, tickets)
+
+  prove every ticket in tickets {
+    before.verdict_on(ticket) is none or after.verdict_on(ticket) == before.verdict_on(ticket)
   }
 }
 
