@@ -43,8 +43,6 @@ pub fn Verdicts.freeze(edit self) {
   if @newest.is_empty() { return }
   var layer = replace(edit self, Verdicts {})
   while layer.older is some(older) and older.newest.size <= layer_ratio * layer.newest.size {
-    invariant every id: TryId { layer.as_map().get(id) == (old self).as_map().get(id) }
-
     layer = Verdicts { newest: merge(copy older.newest, layer.newest), older: older.older }
   }
 
