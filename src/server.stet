@@ -47,9 +47,9 @@ pub fn Server.receive(edit self, from: Address, message: Message, edit outbox: O
   // or if it's a commit and the order's chain ends here.
   claim before Replica.settle(replica, id, verdict) {
     if replica.held is some(held) and held.try_id() == id {
-      (message == :settle(held.line().lot, id, verdict)
+      (identical(message, :settle(held.line().lot, id, verdict))
           and (old self).is_way_back(held.line().lot, from))
-        or ((old self).ends_chain_of(held) and verdict == :committed(held.after))
+        or ((old self).ends_chain_of(held) and identical(verdict, :committed(held.after)))
     }
   }
 
