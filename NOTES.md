@@ -1,13 +1,7 @@
 # Notes
 
 ## Open questions
-- **May an order commit after its `until`, on a try that was placed before it?** Today it may. An
-  order that's still open is meant to end as late, but that try may have taken its boxes already,
-  and its clerk can't tell. Calling it late would break rules 1 and 4. So the clerk goes on
-  repeating that try until it has the verdict. A commit stands, and any rejection ends as late.
-  Chasing the try with a cancellation would make such commits rarer, but couldn't rule them out.
-  With 500 invented orders, `--drop 30 --tries 1000` and five seconds for each, 21 are answered as
-  committed after their `until`, and the last of them six seconds after.
+None.
 
 ## Rules that must always hold
 1. An order takes exactly the boxes that it asked for, all in its shade, or none. At most one of its
@@ -16,8 +10,8 @@
 2. No lot's count falls below zero.
 3. A try that's based on an outdated lot, or whose lots don't all have its shade, is rejected. So
    two orders on one version never both commit, even if there are boxes for both.
-4. Replaying the committed orders in the printed sequence gives exactly the final stock, on every
-   replica.
+4. Replaying the committed orders in the printed sequence, by what each takes, gives exactly the
+   final stock, on every replica. An order by shade doesn't choose its lots again.
 5. Every order gets an answer, whatever is dropped or replaced, and no order is rejected without
    a true reason.
 6. A try passes through just the servers that hold the lots that it named or chose, in one fixed
@@ -30,7 +24,8 @@
 10. A new try goes by fresh reads, and never uses a version older than the one that outdated the try
     before. So N orders that name the same lots, with N tries each, enough stock and enough time,
     all commit.
-11. No try is placed at or after its order's `until`. Repeating a try isn't placing one.
+11. No try is placed at or after its order's `until`. Repeating a try isn't placing one, so a try
+    that was placed in time may commit later. It's never canceled.
 12. An order is late only if it has an `until`, and its clerk had no answer before then. A late
     order has taken nothing, and holds nothing.
 13. A plan in which no order runs out of time gives exactly the output that it gives with each
@@ -66,4 +61,7 @@
 - An order that seems to lack its shade is found only once the whole plan has been read, so any other
   mistake is reported first, even on a later line.
 - A plan's lines end in LF, CR LF or CR. A form feed counts as a space.
+- Failures may make a long plan take at most about three times as long as it does with none, if it
+  sends about as many messages. The same goes for a long order on used lots, against unused ones,
+  and its memory grows in step with the plan.
 - Counts are below 2^63 and times are at most 10^15 ms. `--drop` is at most 99, so that a run ends.

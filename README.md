@@ -161,6 +161,10 @@ The trace shows which clerks have to wait:
   never sees an order (src/roster.stet, src/keeper.stet).
 - **The one-at-a-time order** is sorted from the gathered constraints alone (src/audit.stet).
 
+A message never holds a copy of anything that grows. The servers of a chain share an order's
+constraints (src/constraints.stet), and a replacement shares the verdicts of the server that it
+copied (src/verdicts.stet).
+
 The nodes have no clock and do no input or output. src/simulator.stet drives them.
 
 ## How sure it is
@@ -219,6 +223,9 @@ replaced, that its replacement isn't running yet, and that it can be spared befo
 **The keeper** tells each node on its list of the latest roster, until that node says that it has
 it. That the list has every node that needs the roster is only tested.
 
+**A plan** is accepted only if each order's shade that has a colon is some lot's. That no other
+order is refused for its shade, and which line a refusal names, are only tested.
+
 These proofs don't follow a message from one node to another. Nor do they cover a step that panics,
 as a replica does if it's free and is offered an order from a version that it hasn't reached.
 
@@ -245,15 +252,19 @@ The audit doesn't check why an order was rejected, or whether it kept to its `un
 - That the lots are chosen by the rule above, and are as few as can be.
 - That with nothing lost or repeated, a try reads each lot once.
 - That an order's constraints name just the last order before it on each lot.
-- Reading plans, setting up the nodes, carrying their messages, collecting the outcomes and replicas
-  for the audit, and the rest of the report's text.
+- That nothing in a plan is ignored but white space, an opening byte order mark and comments, and
+  which characters a name may have.
+- The rest of reading plans, setting up the nodes, carrying their messages, collecting the outcomes
+  and replicas for the audit, and the rest of the report's text.
 
 src/adversary.tests tries over 10,000 small clusters, in which any message may be lost, or arrive at
 any time and any number of times. It checks the route of each order and verdict as it's sent.
 src/simulator.tests compares verdicts with plain counting, and src/choice.tests compares the chosen
 lots with a slow model. src/main.tests and, for large runs, test/run.sh replay reports from their
-text.
+text. test/speed.sh times plans with and without failures, and long orders on used and unused lots.
 
-A million orders on 10,000 lots take about 25 seconds and 1.5 GB. Long waits cost more, since nodes
-repeat themselves all through them: 10,000 orders that queue at one lot, each to be rejected at the
-next, send 26 million messages and take about 15 seconds, and 30,000 take minutes.
+A million orders on 10,000 lots take about 15 seconds and 1 GB. On 6 lots they take about 10
+seconds, with no failures or with 10,000. Long waits cost more, since nodes repeat themselves all
+through them: 10,000 orders that queue at one lot, each to be rejected at the next, send 26 million
+messages and take about 15 seconds, and 30,000 take minutes. An order that empties 10,000 used lots
+sends 50 million, and takes about 15 seconds and 20 MB.
