@@ -3,16 +3,20 @@
 # the size of a message nor the past of its lots may make one of them much slower.
 set -e
 
-# Prints the processor time for a plan, which other work on the machine hardly changes.
-seconds() {
-  (timeout 120 "$PROGRAM" run "$1" > report && times > used) || { echo "$1 didn't finish" >&2; exit 1; }
-  awk -F '[ms ]+' 'NR == 2 { print ($1 + $3) * 60 + $2 + $4 }' used
+# Runs the plan in FILE, and writes FILE.report, and the processor time to FILE.seconds.
+measure() {
+  (timeout 120 "$PROGRAM" run "$1" > "$1.report" && times > "$1.times") || return
+  awk -F '[ms ]+' 'NR == 2 { print ($1 + $3) * 60 + $2 + $4 }' "$1.times" > "$1.seconds"
 }
 
-# The file `hard` may take three times as long as `easy`.
+# The plan in `hard` may take three times as long as the one in `easy`. They run side by side, so
+# that other work on the machine slows both.
 compare() {
-  easy=$(seconds easy)
-  hard=$(seconds hard)
+  measure easy &
+  measure hard || { echo "$1: didn't finish"; wait; exit 1; }
+  wait $!
+  easy=$(cat easy.seconds)
+  hard=$(cat hard.seconds)
   echo "$1: $hard s, against $easy s"
   awk -v easy="$easy" -v hard="$hard" 'BEGIN { exit !(hard <= 3 * easy) }' || failed=1
 }
@@ -50,7 +54,7 @@ awk 'BEGIN {
 }' > hard
 grep -v '^order o' hard > easy
 compare "an order for 10,000 used lots"
-grep -q ' all  *takes L1:9 .* L10000:9 after o1 .* o10000$' report
+grep -q ' all  *takes L1:9 .* L10000:9 after o1 .* o10000$' hard.report
 
 # The same goes for an order that names its lots, whether it commits or turns back at the last of
 # them, and as servers fail under it.
