@@ -30,8 +30,8 @@ None.
     order has taken nothing, and holds nothing.
 13. A plan in which no order runs out of time gives exactly the output that it gives with each
     `until` left out.
-14. Nothing in a plan is ignored but white space, an opening byte order mark, and comments that begin
-    at the start of a word.
+14. Nothing in a plan is ignored but white space, an opening byte order mark, and comments that
+    begin at the start of a word.
 
 ## Other rules
 - A server is replaced only once it has really stopped, and never comes back. The nodes' rules rely
@@ -58,10 +58,10 @@ None.
 - Orders with no constraint between them may be printed in either order, whatever their times.
 - A lot or a server has to appear in a `lot` line before an order or a failure names it. An order
   names each lot once, for at least one box. Names and shades are compared exactly, case included.
-- An order that seems to lack its shade is found only once the whole plan has been read, so any other
-  mistake is reported first, even on a later line.
+- An order that seems to lack its shade is found only once the whole plan has been read, so any
+  other mistake is reported first, even on a later line.
 - A plan's lines end in LF, CR LF or CR. A form feed counts as a space.
-- Failures may make a long plan take at most about three times as long as it does with none, if it
-  sends about as many messages. The same goes for a long order on used lots, against unused ones,
-  and its memory grows in step with the plan.
+- A failure costs no more for the orders that its lots have served, so an invented plan of a million
+  orders takes at most about three times as long with 10,000 failures as with none. Likewise for an
+  order that empties 10,000 lots, used or not, whose memory has to grow in step with the plan.
 - Counts are below 2^63 and times are at most 10^15 ms. `--drop` is at most 99, so that a run ends.

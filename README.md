@@ -59,11 +59,11 @@ An order whose shade has a colon is refused, unless some lot, anywhere in the pl
 shade. So `order hall A:2 B:1`, which lacks its shade, is refused, and a shade such as `ral:9001`
 works.
 
-Spaces and tabs separate words. Outside a comment, a plan is refused if it has any other of Unicode's
-space separators, such as a no-break space, or U+00AD, U+200B, U+2060 or U+FEFF. The message gives
-the character's code. One byte order mark may start the plan, and a name may have the joiners U+200C
-and U+200D. **Other names that look alike still differ,** such as one with a joiner and one without,
-a Latin `o` and a Cyrillic one, or `é` as one character and as two.
+Spaces and tabs separate words. Outside a comment, a plan is refused if it has any other Unicode
+space separator, such as a no-break space, or has U+00AD, U+200B, U+2060 or U+FEFF. The message
+gives the character's code. One byte order mark may start the plan, and a name may have the joiners
+U+200C and U+200D. **Other names that look alike still differ,** such as one with a joiner and one
+without, a Latin `o` and a Cyrillic one, or `é` as one character and as two.
 
 ### Ordering by shade
 The clerk takes from as few lots as it can. If some lot has all that's still needed, it takes that
