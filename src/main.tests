@@ -4,7 +4,7 @@ import ./clerk { Outcome }
 import ./helpers { committed_after }
 import ./orders { LotId, OrderId, Verdict }
 
-const showroom: [u8] = embed "../examples/showroom.plan"
+pub const showroom: Str = embed "../examples/showroom.plan"
 const rush: [u8] = embed "../examples/rush.plan"
 const quotes: [u8] = embed "../examples/quotes.plan"
 
@@ -13,6 +13,27 @@ pub fn with_tool(scene: fn()) {
     scenarios.write_file("showroom.plan", showroom)
     scene()
   })
+}
+
+// The options for a network that loses and repeats nothing.
+pub const calm = "--drop 0 --repeat 0"
+
+pub fn tiles(arguments: Str, input: [u8] = []) -> CommandResult {
+  var ended = CommandResult {}
+  with_tool(() => { ended = run_command(arguments, input) })
+  ended
+}
+
+// Runs a plan, which has to succeed, and returns what's printed.
+pub fn output_of(input: Str, options: Str = calm) -> Text {
+  ended = tiles("run - {options}", input)
+  expect ended.exit_code == 0 and ended.stderr == ""
+  ended.stdout
+}
+
+// The lines, without the spaces that line up their columns.
+pub fn rows_of(output: Str) -> List<Text> {
+  output.lines().map(line => line.words().list().join(" "))
 }
 
 fn refused(message: Str) -> CommandResult {
@@ -646,114 +667,10 @@ test "a run that breaks the rules exits with 1, and prints no report" with scena
   })
 }
 
-test "--trace shows an order going out, losing its server, and coming back" with scenarios {
-  input = "lot A ivory 9 on s1 s2\nlot B ivory 9 on s3\n"
-    + "order x ivory A:1\norder y ivory A:2 B:3 at 1000\nfail s2 at 1030"
-  expected = [
-    "    13 ms  x's clerk -> s2: read A",
-    "    22 ms  s2 -> x's clerk: A is at version 0",
-    "  1030 ms  s2 fails",
-    "  1031 ms  y's clerk -> s1: check y on A (dropped)",
-    "  1215 ms  y's clerk -> s1: check y on A",
-    "  1233 ms  s1 -> s2: check y on A after x (nobody there)",
-    "  1330 ms  s2#2 replaces s2",
-    "  1336 ms  the keeper -> s1: use roster 1",
-    "  1336 ms  s2#2 -> s1: send a copy of A",
-    "  1337 ms  s1 -> the keeper: using roster 1",
-    "  1342 ms  s1 -> s2#2: copy of A at version 1",
-    "  1355 ms  s2#2 -> s3: check y on B after x",
-    "  1356 ms  s3 -> s2#2: commit y on A",
-    "  1374 ms  s2#2 -> s1: commit y on A",
-    "  1392 ms  s1 -> y's clerk: committed",
-  ]
-  with_tool(() => {
-    traced = run_command("run - --seed 3 --repeat 0 --trace", input: input).stdout
-    (events, report) = traced.cut_text("\n\n")
-    expect events.lines().filter(line => expected.has(line)) == expected
-    expect report == run_command("run - --seed 3 --repeat 0", input: input).stdout
-  })
-}
-
-test "--trace gives the try's number from the second on" with scenarios {
-  input =
-    "lot A ivory 9 on s1 s2\norder x ivory A:1 at 100\norder y ivory A:2 confirmed 1000 tries 2"
-  with_tool(() => {
-    traced = run_command("run - --drop 0 --repeat 0 --trace", input: input).stdout
-    expect traced.lines().filter_map(line => line.cut_text(" ms  ").1).last_items(8) == [
-      "y's clerk -> s1: check y on A",
-      "s1 -> y's clerk: rejected",
-      "y's clerk -> s2: read A, on try 2",
-      "s2 -> y's clerk: A is at version 1, on try 2",
-      "y's clerk -> s1: check y on A, on try 2",
-      "s1 -> s2: check y on A after x, on try 2",
-      "s2 -> s1: commit y on A, on try 2",
-      "s1 -> y's clerk: committed, on try 2",
-    ]
-  })
-}
-
-test "--trace shows the counts that an order by shade reads" with scenarios {
-  with_tool(() => {
-    input = "lot A ivory 1 on s1\norder x ivory 2"
-    traced = run_command("run - --drop 0 --trace", input: input).stdout
-    expect traced.contains("s1 -> x's clerk: A is at version 0 with 1 box\n")
-    expect traced.contains("x  rejected  short: the ivory lots have only 1 box\n")
-  })
-}
-
-fn calm_trace(input: Str) -> List<Text> {
-  run_command("run - --drop 0 --repeat 0 --trace", input: input).stdout
-    .lines()
-    .map(line => line.words().list().join(" "))
-}
-
-test "--trace shows a clerk giving up, before all else in that millisecond" with scenarios {
-  input = """
-    lot A ivory 10 on s1
-    lot B ivory 10 on s2 s3
-    fail s2 at 2025
-    order bath ivory A:4 at 1000 until 2000
-    order hall ivory A:3 confirmed 2000 tries 5 until 2025
-    """
-  with_tool(() => {
-    expect calm_trace(input).filter(line => line.starts_with("2025 ") or line.contains("gives up"))
-      == ["2025 ms hall's clerk gives up, on try 2", "2025 ms s2 fails"]
-  })
-}
-
-test "a try that's under way at its until commits, or else is late" with scenarios {
-  input = """
-    lot A ivory 10 on s1 s2
-    lot B ivory 10 on s3
-    order hall ivory A:3 confirmed 1000 until 1001
-    order yard ivory A:3 B:11 at 1500 confirmed 2000 until 2001
-    """
-  expected: List<Text> = [
-    "1001 ms hall's clerk gives up unless its try commits",
-    "2001 ms yard's clerk gives up unless its try commits",
-    "hall committed",
-    "yard rejected late: given up at 2001 ms",
-    "1. hall takes A:3",
-    "A ivory 7 boxes version 1 on s1 s2",
-    "B ivory 10 boxes version 0 on s3",
-  ]
-  with_tool(() => {
-    expect calm_trace(input).filter(line => expected.has(line)) == expected
-  })
-}
-
 test "invent refuses a shape that can't be run" with scenarios {
   with_tool(() => {
     expect run_command("invent --replicas 6").stderr.contains("can't be more than --servers")
     expect run_command("invent --replicas 1").stderr.contains("wouldn't survive --failures")
     expect run_command("invent --replicas 1 --failures 0 --orders 0").exit_code == 0
-  })
-}
-
-test "--trace shows a rejection on its way back" with scenarios {
-  with_tool(() => {
-    traced = run_command("run showroom.plan --drop 0 --trace").stdout
-    expect traced.contains("s1#2 -> s2: reject terrace on A\n")
-    expect traced.contains("s2 -> terrace's clerk: rejected\n")
   })
 }
