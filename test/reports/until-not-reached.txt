@@ -1,0 +1,17 @@
+Failures
+  none
+
+Outcomes
+  bath  committed
+  hall  committed  on try 2
+  yard  rejected   short: the ivory lots have only 11 boxes
+
+One at a time
+  1.  bath  takes B:4
+  2.  hall  takes A:3 B:2 after bath
+
+Final stock
+  A  ivory  7 boxes  version 1  on s1
+  B  ivory  4 boxes  version 2  on s2
+
+Messages: 24 sent, 0 dropped, 0 repeated
