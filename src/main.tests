@@ -1,4 +1,6 @@
-// These tests run the real main on a simulated machine.
+// The command as a user meets it: its input, its refusals and its exit codes. These tests run the
+// real main on a simulated machine. So do report.tests, timeline.tests and replay.tests, by the
+// helpers here.
 import server/scenarios { CommandResult, run_command }
 import ./clerk { Outcome }
 import ./helpers { committed_after }
@@ -6,19 +8,17 @@ import ./orders { LotId, OrderId, Verdict }
 
 pub const showroom: Str = embed "../examples/showroom.plan"
 
-pub fn with_tool(scene: fn()) {
-  scenarios.run(main, autostart: false, () => {
-    scenarios.write_file("showroom.plan", showroom)
-    scene()
-  })
-}
-
 // The options for a network that loses and repeats nothing.
 pub const calm = "--drop 0 --repeat 0"
 
+// Runs the command on a new machine, whose only file is showroom.plan.
 pub fn tiles(arguments: Str, input: [u8] = []) -> CommandResult {
   var ended = CommandResult {}
-  with_tool(() => { ended = run_command(arguments, input) })
+  scenarios.run(main, autostart: false, () => {
+    scenarios.write_file("showroom.plan", showroom)
+    ended = run_command(arguments, input)
+  })
+
   ended
 }
 
@@ -34,46 +34,56 @@ pub fn rows_of(output: Str) -> List<Text> {
   output.lines().map(line => line.words().list().join(" "))
 }
 
-fn refused(message: Str) -> CommandResult {
-  CommandResult { exit_code: 2, stderr: "tiles: {message}\n" }
+fn expect_refusal(input: [u8], message: Str, file: Str = "-") {
+  expect tiles("run {file}", input) == CommandResult { exit_code: 2, stderr: "tiles: {message}\n" }
 }
+
+// ---- Files and options
 
 test "a plan is read from a file, or from standard input" with scenarios {
   expect tiles("run showroom.plan {calm}") == CommandResult { stdout: output_of(showroom) }
 }
 
-test "bad input exits with 2" with scenarios {
-  with_tool(() => {
-    expect run_command("run x") == refused("\"x\": no such file or folder")
-    expect run_command("run -", input: "\norder x ivory A:1")
-      == refused("line 2: no earlier line has a lot A")
-    scenarios.write_file("binary", [u8(0xff)])
-    expect run_command("run binary") == refused("the plan isn't UTF-8")
-    expect run_command("run showroom.plan --drop 100").exit_code == 2
-    for tries in ["0", "-1", "1000001", "many"] {
-      expect run_command("run showroom.plan --tries {tries}").exit_code == 2
-    }
-  })
+test "a plan that's missing, or isn't UTF-8, exits with 2" with scenarios {
+  expect_refusal("", "\"x\": no such file or folder", file: "x")
+  expect_refusal([u8(0xff)], "the plan isn't UTF-8")
 }
 
-fn expect_refusal(input: Str, message: Str) {
-  with_tool(() => {
-    expect run_command("run -", input: input) == refused(message)
-  })
+test "an option that's out of range exits with 2" with scenarios {
+  option = each("--drop 100", "--tries 0", "--tries -1", "--tries 1000001", "--tries many")
+  expect tiles("run showroom.plan {option}").exit_code == 2
 }
+
+test "invent refuses a shape that can't be run" with scenarios {
+  expect tiles("invent --replicas 6").stderr.contains("can't be more than --servers")
+  expect tiles("invent --replicas 1").stderr.contains("wouldn't survive --failures")
+  expect tiles("invent --replicas 1 --failures 0 --orders 0").exit_code == 0
+}
+
+// ---- Mistakes in a plan
 
 test "a # inside a word exits with 2" with scenarios {
-  (input, message) = each(
-    (
-      "# two racks\nlot A ivory 10 on rack#1 rack#2\norder hall ivory A:1\n",
-      "line 2: a # can only start a comment, and can't be inside rack#1",
-    ),
-    (
-      "lot A ivory 10 on s1\nlot B ivory 10 on s2\norder hall ivory A:1#x B:2\n",
-      "line 3: a # can only start a comment, and can't be inside A:1#x",
-    ),
+  expect_refusal(
+    "# two racks\nlot A ivory 10 on rack#1 rack#2\norder hall ivory A:1\n",
+    "line 2: a # can only start a comment, and can't be inside rack#1",
   )
-  expect_refusal(input, message)
+  expect_refusal(
+    "lot A ivory 10 on s1\nlot B ivory 10 on s2\norder hall ivory A:1#x B:2\n",
+    "line 3: a # can only start a comment, and can't be inside A:1#x",
+  )
+}
+
+test "a pasted space exits with 2, and so does a second byte-order mark" with scenarios {
+  (input, line_number, code) = each(
+    ("lot A ivory\u{a0} 10 on s1\norder hall ivory A:1\n", 1, "U+00A0"),
+    ("lot A ivory 10 on s1\norder hall ivory\u{200b} A:1\n", 2, "U+200B"),
+    ("\u{feff}\u{feff}lot A ivory 10 on s1\n", 1, "U+FEFF"),
+  )
+  expect_refusal(input, "line {line_number}: {code} is invisible, and can only be in a comment")
+}
+
+test "an order for a lot that no earlier line has exits with 2" with scenarios {
+  expect_refusal("\norder x ivory A:1", "line 2: no earlier line has a lot A")
 }
 
 test "an order whose shade was forgotten exits with 2" with scenarios {
@@ -86,24 +96,13 @@ test "an order whose shade was forgotten exits with 2" with scenarios {
   expect_refusal(lots + orders, "line {line_number}: {message}")
 }
 
-test "a pasted space exits with 2, and so does a second byte-order mark" with scenarios {
-  (input, line_number, code) = each(
-    ("lot A ivory\u{a0} 10 on s1\norder hall ivory A:1\n", 1, "U+00A0"),
-    ("lot A ivory 10 on s1\norder hall ivory\u{200b} A:1\n", 2, "U+200B"),
-    ("\u{feff}\u{feff}lot A ivory 10 on s1\n", 1, "U+FEFF"),
-  )
-  expect_refusal(input, "line {line_number}: {code} is invisible, and can only be in a comment")
-}
-
 test "an order that mixes the forms, or has no tries, exits with 2" with scenarios {
   form = "order NAME SHADE (LOT:BOXES... | BOXES) [at MS] [confirmed MS] [tries N] [until MS]"
-  with_tool(() => {
-    expect run_command("run -", input: "lot A ivory 10 on s1\norder hall ivory 3 A:2\n")
-      == refused("line 2: expected {form}")
-    input = "lot A ivory 10 on s1\norder bath ivory 2 tries 1000000\norder hall ivory 3 tries 0\n"
-    expect run_command("run -", input: input)
-      == refused("line 3: expected a number of tries from 1 to 1000000, and not 0")
-  })
+  expect_refusal("lot A ivory 10 on s1\norder hall ivory 3 A:2\n", "line 2: expected {form}")
+  expect_refusal(
+    "lot A ivory 10 on s1\norder bath ivory 2 tries 1000000\norder hall ivory 3 tries 0\n",
+    "line 3: expected a number of tries from 1 to 1000000, and not 0",
+  )
 }
 
 test "an until that's too early or too large exits with 2" with scenarios {
@@ -112,18 +111,17 @@ test "an until that's too early or too large exits with 2" with scenarios {
     order bath ivory 2 at 500 until 501
     order hall ivory 3 at 500 until 500
     """
+  expect_refusal(early, "line 3: an order's until must be later than its at")
+
   large = """
     lot A ivory 10 on s1
     order bath ivory A:2 until 1000000000000000
     order hall ivory A:3 until 1000000000000001
     """
-  with_tool(() => {
-    expect run_command("run -", input: early)
-      == refused("line 3: an order's until must be later than its at")
-    expect run_command("run -", input: large)
-      == refused("line 3: expected milliseconds from 0 to 10^15, and not 1000000000000001")
-  })
+  expect_refusal(large, "line 3: expected milliseconds from 0 to 10^15, and not 1000000000000001")
 }
+
+// ---- A run that fails its audit
 
 // The nodes' rules never fail the audit, so this stands in for main, and spoils a run that's sound.
 fn main_with_bug(bug: Bug) -> u8 {
@@ -163,13 +161,5 @@ test "a run that breaks the rules exits with 1, and prints no report" with scena
   scenarios.run(() => main_with_bug(bug), autostart: false, () => {
     stderr = "tiles: a bug has broken the rules: {bug.violation}\n"
     expect run_command("") == CommandResult { exit_code: 1, stderr }
-  })
-}
-
-test "invent refuses a shape that can't be run" with scenarios {
-  with_tool(() => {
-    expect run_command("invent --replicas 6").stderr.contains("can't be more than --servers")
-    expect run_command("invent --replicas 1").stderr.contains("wouldn't survive --failures")
-    expect run_command("invent --replicas 1 --failures 0 --orders 0").exit_code == 0
   })
 }

@@ -1,6 +1,6 @@
 // Checks reports against their plans from their text alone, so it shares no code with the audit.
-import server/scenarios { run_command }
-import ./main { with_tool }
+import server/scenarios
+import ./main { output_of, tiles }
 
 type Small = Int where 1 <= it <= 8
 
@@ -10,14 +10,11 @@ test "the printed sequence of an invented plan replays to the printed stock" (
   failures: Small,
   drop: Small,
 ) with scenarios {
-  with_tool(() => {
-    shape = "--lots {lots} --orders 30 --replicas {2 + seed % 2} --failures {failures}"
-    input = run_command("invent --seed {seed} {shape}").stdout
-    result = run_command("run - --seed {seed} --drop {(drop - 1) * 10}", input: input)
-    expect result.exit_code == 0 and section(result.stdout, "Failures").size == failures
-    expect result.stdout.contains("committed")
-    expect_report_replays(input, result.stdout)
-  })
+  shape = "--lots {lots} --orders 30 --replicas {2 + seed % 2} --failures {failures}"
+  input = tiles("invent --seed {seed} {shape}").stdout
+  report = output_of(input, "--seed {seed} --drop {(drop - 1) * 10}")
+  expect section(report, "Failures").size == failures and report.contains("committed")
+  expect_report_replays(input, report)
 }
 
 fn expect_report_replays(plan_text: Str, report: Str) {
