@@ -54,6 +54,25 @@ test "an option that's out of range exits with 2" with scenarios {
   expect tiles("run showroom.plan {option}").exit_code == 2
 }
 
+test "invent makes up the same plan from the same seed" with scenarios {
+  shape = "--lots 6 --orders 4 --servers 3 --replicas 2 --failures 1"
+  stdout = """
+    lot L1 ivory 12 on s1 s2
+    lot L2 ivory 15 on s2 s3
+    lot L3 ivory 12 on s3 s1
+    lot L4 ivory 15 on s1 s2
+    lot L5 ivory 15 on s2 s3
+    lot L6 slate 13 on s3 s1
+    order o1 ivory L4:7 at 149
+    order o2 ivory L5:7 at 392
+    order o3 slate L6:7 at 544
+    order o4 ivory L3:1 L4:5 at 637
+    fail s2 at 428
+
+    """
+  expect tiles("invent --seed 2 {shape}") == CommandResult { stdout }
+}
+
 test "invent refuses a shape that can't be run" with scenarios {
   expect tiles("invent --replicas 6").stderr.contains("can't be more than --servers")
   expect tiles("invent --replicas 1").stderr.contains("wouldn't survive --failures")
@@ -61,6 +80,9 @@ test "invent refuses a shape that can't be run" with scenarios {
 }
 
 // ---- Mistakes in a plan
+
+const order_form =
+  "order NAME SHADE (LOT:BOXES... | BOXES) [at MS] [confirmed MS] [tries N] [until MS]"
 
 test "a # inside a word exits with 2" with scenarios {
   expect_refusal(
@@ -82,6 +104,13 @@ test "a pasted space exits with 2, and so does a second byte-order mark" with sc
   expect_refusal(input, "line {line_number}: {code} is invisible, and can only be in a comment")
 }
 
+test "a lot whose only replica is on a server that fails exits with 2" with scenarios {
+  expect_refusal(
+    "lot A ivory 10 on s1 s2\nfail s2 at 50\nlot B ivory 5 on s2\n",
+    "line 3: s2 can't both fail and hold a lot's only replica",
+  )
+}
+
 test "an order for a lot that no earlier line has exits with 2" with scenarios {
   expect_refusal("\norder x ivory A:1", "line 2: no earlier line has a lot A")
 }
@@ -96,9 +125,15 @@ test "an order whose shade was forgotten exits with 2" with scenarios {
   expect_refusal(lots + orders, "line {line_number}: {message}")
 }
 
+test "any other mistake is reported before a forgotten shade, even on a later line" with scenarios {
+  expect_refusal(
+    "lot A ivory 10 on s1\norder hall A:2 5\norder den ivory A:1 until 900 tries 2\n",
+    "line 3: expected {order_form}",
+  )
+}
+
 test "an order that mixes the forms, or has no tries, exits with 2" with scenarios {
-  form = "order NAME SHADE (LOT:BOXES... | BOXES) [at MS] [confirmed MS] [tries N] [until MS]"
-  expect_refusal("lot A ivory 10 on s1\norder hall ivory 3 A:2\n", "line 2: expected {form}")
+  expect_refusal("lot A ivory 10 on s1\norder hall ivory 3 A:2\n", "line 2: expected {order_form}")
   expect_refusal(
     "lot A ivory 10 on s1\norder bath ivory 2 tries 1000000\norder hall ivory 3 tries 0\n",
     "line 3: expected a number of tries from 1 to 1000000, and not 0",

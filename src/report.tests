@@ -8,7 +8,7 @@ const quotes: Str = embed "../examples/quotes.plan"
 const saved_reports = embed "../test/reports/"
 
 // The report has these rows, in this order, and is byte for byte the one that's saved as `name`.
-fn expect_report(report: Str, name: Str, rows: [Text]) {
+pub fn expect_report(report: Str, name: Str, rows: [Text]) {
   expect rows_of(report).filter(row => rows.has(row)) == rows
 
   (_, saved) = saved_reports.first_where(((file, _)) => file == "{name}.txt")
@@ -87,6 +87,59 @@ test "a shade may have a colon if some lot has it, and needn't be any lot's othe
     "bath committed",
     "den rejected wrong shade: A is ivory",
     "yard rejected short: the blue lots have only 0 boxes",
+  ])
+}
+
+test "lines may end in any way, and only a reason or the stock groups its digits" with scenarios {
+  input = "lot A ivory 2500 on s1\rlot B ivory 1200 on s2\r\n"
+    + "order hall\u{c}ivory A:1000\r"
+    + "order yard ivory B:1201 at 1000\n"
+    + "order den ivory 2701 at 2000"
+  report = output_of(input)
+  expect_report(report, "line-ends", [
+    "yard rejected short: B has only 1,200 boxes",
+    "den rejected short: the ivory lots have only 2,700 boxes",
+    "1. hall takes A:1000",
+    "A ivory 1,500 boxes version 1 on s1",
+  ])
+}
+
+// ---- Rejections and failures
+
+test "a reason comes from the first lot that refuses: its shade, then its version, then its count"
+    with scenarios {
+  input = """
+    lot A ivory 10 on s1 s2
+    lot D slate 10 on s3
+    order bath ivory A:10 at 1000
+    order cellar slate D:9 at 2000
+    order hall ivory D:5 A:1 confirmed 3000
+    order stairs ivory D:5 confirmed 4000
+    order den slate D:5 confirmed 5000
+    order yard ivory 12 confirmed 6000 tries 5
+    """
+  report = output_of(input)
+  expect_report(report, "which-reason", [
+    "hall rejected outdated: it read A at version 0, and found 1",
+    "stairs rejected wrong shade: D is slate",
+    "den rejected outdated: it read D at version 0, and found 1",
+    "yard rejected short: the ivory lots have only 10 boxes",
+  ])
+}
+
+test "a failure is put off while it would destroy a lot's last copy" with scenarios {
+  input = """
+    lot A ivory 10 on s1 s2
+    order bath ivory A:4
+    fail s1 at 1000
+    fail s2 at 1000
+    order hall ivory A:5 at 5000
+    """
+  report = output_of(input)
+  expect_report(report, "failure-put-off", [
+    "s1 failed at 1000 ms replaced by s1#2 at 1300 ms",
+    "s2 failed at 1400 ms replaced by s2#2 at 1700 ms",
+    "A ivory 1 box version 2 on s1#2 s2#2",
   ])
 }
 
@@ -264,4 +317,18 @@ test "an order is given up on a later try, with tries left" with scenarios {
     """
   report = output_of(input)
   expect_report(report, "late-on-second-try", ["hall rejected late: given up at 2025 ms, on try 2"])
+}
+
+test "a try that's under way at its until commits, or else is late" with scenarios {
+  input = """
+    lot A ivory 10 on s1 s2
+    lot B ivory 10 on s3
+    order hall ivory A:3 confirmed 1000 until 1001
+    order yard ivory A:3 B:11 at 1500 confirmed 2000 until 2001
+    """
+  report = output_of(input)
+  expect_report(report, "under-way-at-until", [
+    "hall committed",
+    "yard rejected late: given up at 2001 ms",
+  ])
 }

@@ -1,6 +1,7 @@
 // What the real main prints with --trace.
 import server/scenarios
 import ./main { calm, output_of, rows_of, showroom }
+import ./report { expect_report }
 
 fn trace_of(input: Str, network: Str = calm) -> Text { output_of(input, "{network} --trace") }
 
@@ -34,6 +35,24 @@ test "--trace shows an order going out, losing its server, and coming back" with
   (events, report) = traced.cut_text("\n\n")
   expect events.lines().filter(line => expected.has(line)) == expected
   expect report == output_of(input, lossy)
+}
+
+test "--trace shows a dropped message being resent, and a repeated one arriving again"
+    with scenarios {
+  input = """
+    lot A ivory 9 on s1 s2
+    lot B ivory 4 on s3
+    order bath ivory A:1
+    order hall ivory 11 at 1000
+    fail s2 at 1030
+    """
+  traced = trace_of(input, "--seed 3 --drop 20 --repeat 20")
+  expect_report(traced, "lossy-trace", [
+    "1330 ms the keeper -> hall's clerk: use roster 1 (dropped)",
+    "1351 ms s1 -> the keeper: using roster 1",
+    "1538 ms the keeper -> hall's clerk: use roster 1",
+    "2120 ms s1 -> the keeper: using roster 1",
+  ])
 }
 
 test "--trace shows a rejection on its way back" with scenarios {
@@ -79,7 +98,7 @@ test "--trace shows a clerk giving up, before all else in that millisecond" with
     == ["2025 ms hall's clerk gives up, on try 2", "2025 ms s2 fails"]
 }
 
-test "a try that's under way at its until commits, or else is late" with scenarios {
+test "--trace shows which clerks have to wait for a verdict as they give up" with scenarios {
   input = """
     lot A ivory 10 on s1 s2
     lot B ivory 10 on s3
