@@ -206,23 +206,10 @@ fn Parser.check_no_lot_is_lost(self, id: ServerId) {
 fn Parser.add_order(edit self, line_number: Int, name: Str, shade: Str, words: [Str]) {
   if @order_lines.has(name) { fail Problem { message: "there's already an order {name}" } }
 
-  options_start =
+  terms_start =
     words.find_where(word => word is "at" | "confirmed" | "tries" | "until") else words.size
-  demand = @parse_demand(name, words[..options_start])
-  options = words[options_start..]
-  until: Millis? = if options is [.., "until", time] { parse_time(time) } else { none }
-  rest = if until is none { options } else { options[..options.size - 2] }
-  (times, tries) = if rest is [.., "tries", number] {
-    (rest[..rest.size - 2], parse_tries(number))
-  } else {
-    (rest, @default_tries)
-  }
-
-  (opens, confirmed) = parse_order_times(times)
-  if until is some(time) and time <= opens {
-    fail Problem { message: "an order's until must be later than its at" }
-  }
-
+  demand = @parse_demand(name, words[..terms_start])
+  Terms { opens, confirmed, tries, until } = parse_terms(words[terms_start..], @default_tries)
   request = Request { shade, demand, tries }
   @order_lines[name] = line_number
   @plan.orders.push(PlannedOrder { name, request, opens, confirmed, until })
@@ -255,21 +242,37 @@ fn Parser.parse_want(self, word: Str) -> Want {
   Want { lot, boxes: quantity }
 }
 
-fn parse_order_times(words: [Str]) -> (Millis, Millis) {
-  (opens, confirmed) = match words {
-    [] => ("0", "0")
-    ["at", time] => (time, time)
-    ["confirmed", time] => ("0", time)
-    ["at", first, "confirmed", second] => (first, second)
-    else => fail malformed_order()
-  }
+// What may follow an order's boxes, with the defaults filled in.
+data Terms { opens: Millis, confirmed: Millis, tries: TryNumber, until: Millis? }
 
-  times = (parse_time(opens), parse_time(confirmed))
-  if times.1 < times.0 {
+// Each term is optional, but their order is fixed.
+fn parse_terms(words: [Str], default_tries: TryNumber) -> Terms {
+  (before_until, until_word) = cut_last_term(words, "until")
+  (before_tries, tries_word) = cut_last_term(before_until, "tries")
+  (before_confirmed, confirmed_word) = cut_last_term(before_tries, "confirmed")
+  (stray, at_word) = cut_last_term(before_confirmed, "at")
+
+  // The order of these steps decides which of a line's mistakes is reported.
+  until = until_word.map(word => parse_time(word))
+  tries = tries_word.map(word => parse_tries(word)) else default_tries
+  if not stray.is_empty() { fail malformed_order() }
+  opens = at_word.map(word => parse_time(word)) else 0
+  confirmed = confirmed_word.map(word => parse_time(word)) else opens
+  if confirmed < opens {
     fail Problem { message: "an order can't be confirmed before it starts" }
   }
 
-  times
+  if until is some(time) and time <= opens {
+    fail Problem { message: "an order's until must be later than its at" }
+  }
+
+  Terms { opens, confirmed, tries, until }
+}
+
+// If the words end with this keyword and a value, returns those before it and the value.
+fn cut_last_term(words: [Str], keyword: Str) -> ([Str], Str?) {
+  if words is [.., name, value] and name == keyword { return (words[..words.size - 2], value) }
+  (words, none)
 }
 
 fn parse_count(word: Str) -> Count {

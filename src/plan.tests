@@ -151,6 +151,14 @@ test mistake {
   "order x ivory A:1 at 1000000000000001" => "expected milliseconds from 0 to 10^15, and not 1000000000000001"
 }
 
+test "of several mistakes in an order's terms, the same one is always reported" {
+  expect mistake("order x ivory 1 at a confirmed c tries t until u").ends_with("not u")
+  expect mistake("order x ivory 1 at a confirmed c stray tries t").ends_with("not t")
+  expect mistake("order x ivory 1 at a stray confirmed c") == order_form
+  expect mistake("order x ivory 1 at a confirmed c").ends_with("not a")
+  expect mistake("order x ivory 1 at 5 confirmed 4 until 3").ends_with("before it starts")
+}
+
 // A plan's lines, with each option left out where it has its default.
 fn write_back(plan: Plan) -> List<Text> {
   lots = plan.lots.map(lot => {
