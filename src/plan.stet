@@ -6,7 +6,7 @@
 //     order NAME SHADE BOXES [at MS] [confirmed MS] [tries N] [until MS]
 //     fail SERVER at MS
 import unicode
-import ./orders { Demand, LotId, OrderId, Quantity, Request, TryNumber, Want }
+import ./orders { Demand, LotId, OrderId, Quantity, Request, TryNumber, Want, Wants }
 import ./roster { Chain, ServerId }
 import ./stock { Count, Lot }
 
@@ -49,13 +49,8 @@ pub data Mistake { line_number: Int, message: Text }
 
 // `default_tries` is for the orders that don't give their own.
 pub fn parse(text: Str, default_tries: TryNumber = 1) -> Plan {
-  // An order's LOT:BOXES never passes for its shade, unless that's really some lot's shade.
   claim if succeeds {
-    every order in result.orders {
-      if order.request.shade.has(':') {
-        any lot in result.lots { lot.opening.shade == order.request.shade }
-      }
-    }
+    every order in result.orders { has_plausible_shade(order, result.lots) }
   }
 
   var parser = Parser { default_tries }
@@ -68,40 +63,67 @@ pub fn parse(text: Str, default_tries: TryNumber = 1) -> Plan {
     }
   }
 
-  parser.plan.find_lots_of_shades()
-  if parser.plan.order_without_shade() is some(order) {
-    shade = order.request.shade
-    fail Mistake {
-      line_number: parser.order_lines[order.name],
-      message: "order {order.name} seems to lack its shade, since no lot has the shade {shade}",
-    }
+  Parser { plan, orders, .. } = take parser
+  Plan { ..plan, orders: resolve_shades(orders, plan.lots) }
+}
+
+// An order's LOT:BOXES never passes for its shade, unless that's really some lot's shade.
+pub spec fn has_plausible_shade(order: PlannedOrder, lots: [PlannedLot]) -> Bool {
+  if order.request.shade.has(':') {
+    any lot in lots { lot.opening.shade == order.request.shade }
+  }
+}
+
+// An order as its line has it. Its shade's lots aren't known yet, since they may be on later lines.
+data WrittenOrder { line_number: Int, name: Text, shade: Text, demand: WrittenDemand, terms: Terms }
+
+type WrittenDemand = named(Wants) | by_shade(Quantity)
+
+// What may follow an order's boxes, with the defaults filled in.
+data Terms { opens: Millis, confirmed: Millis, tries: TryNumber, until: Millis? }
+
+// Gives each order by shade its lots. Refuses the first order whose shade looks like LOT:BOXES, and
+// is no lot's.
+fn resolve_shades(take orders: List<WrittenOrder>, lots: [PlannedLot]) -> List<PlannedOrder> {
+  claim if succeeds {
+    every order in result { has_plausible_shade(order, lots) }
   }
 
-  parser.plan
+  shades = lots_by_shade(lots)
+  var planned = List<PlannedOrder>()
+  planned.reserve(orders.size)
+  for order in take orders {
+    WrittenOrder { line_number, name, shade, demand: written, terms } = take order
+    if shade.has(':') and not shades.has(shade) {
+      message = "order {name} seems to lack its shade, since no lot has the shade {shade}"
+      fail Mistake { line_number, message }
+    }
+
+    demand: Demand = match take written {
+      :named(wants) => :named(wants)
+      :by_shade(boxes) => :by_shade(boxes, shades.get(shade) else Frozen.of([]))
+    }
+
+    Terms { opens, confirmed, tries, until } = terms
+    request = Request { shade, demand, tries }
+    planned.push(PlannedOrder { name, request, opens, confirmed, until })
+  }
+
+  planned
 }
 
-// Returns the first order whose shade looks like LOT:BOXES, and is no lot's.
-fn Plan.order_without_shade(self) -> read PlannedOrder? {
-  shades = Set.of(@lots.map(lot => lot.opening.shade))
-  @orders.first_where(order => order.request.shade.has(':') and not shades.has(order.request.shade))
-}
+fn lots_by_shade(lots: [PlannedLot]) -> Map<Text, Frozen<List<LotId>>> {
+  claim every shade, _ in result {
+    any lot in lots { lot.opening.shade == shade }
+  }
 
-// This waits for the end of the plan, since an order by shade may come before its lots.
-fn Plan.find_lots_of_shades(edit self) {
   var shades = Map<Text, Frozen<List<LotId>>>()
-  for order in @orders {
-    if order.request.demand is :by_shade(_, lots) { shades[order.request.shade] = lots }
+  for index, lot in lots {
+    edit ids = shades.get_or_insert_by(lot.opening.shade, () => Frozen.of([]))
+    ids.edit_value(list => list.push(LotId(index)))
   }
 
-  for index, lot in @lots {
-    if edit shades.get(lot.opening.shade) is some(lots) {
-      lots.edit_value(ids => ids.push(LotId(index)))
-    }
-  }
-
-  for edit order in @orders {
-    if edit order.request.demand is :by_shade(_, lots) { lots = copy shades[order.request.shade] }
-  }
+  shades
 }
 
 type Problem { message: Text }
@@ -118,10 +140,11 @@ fn words_before_comment(line: Str) -> List<Str> {
 
 type Parser {
   default_tries: TryNumber,
-  plan: Plan = Plan {},
+  plan: Plan = Plan {},  // All but the orders.
+  orders: List<WrittenOrder> = [],
   lot_ids: Map<Text, LotId> = Map(),
   server_ids: Map<Text, ServerId> = Map(),
-  order_lines: Map<Text, Int> = Map(),  // Each order's line number, by its name.
+  order_names: Set<Text> = Set(),
   sole_holders: Set<ServerId> = Set(),  // The servers that have some lot's only replica.
   failing: Set<ServerId> = Set(),
 }
@@ -204,22 +227,20 @@ fn Parser.check_no_lot_is_lost(self, id: ServerId) {
 }
 
 fn Parser.add_order(edit self, line_number: Int, name: Str, shade: Str, words: [Str]) {
-  if @order_lines.has(name) { fail Problem { message: "there's already an order {name}" } }
+  if not @order_names.add(name) { fail Problem { message: "there's already an order {name}" } }
 
   terms_start =
     words.find_where(word => word is "at" | "confirmed" | "tries" | "until") else words.size
   demand = @parse_demand(name, words[..terms_start])
-  Terms { opens, confirmed, tries, until } = parse_terms(words[terms_start..], @default_tries)
-  request = Request { shade, demand, tries }
-  @order_lines[name] = line_number
-  @plan.orders.push(PlannedOrder { name, request, opens, confirmed, until })
+  terms = parse_terms(words[terms_start..], @default_tries)
+  @orders.push(WrittenOrder { line_number, name, shade, demand, terms })
 }
 
-fn Parser.parse_demand(self, name: Str, words: [Str]) -> Demand {
+fn Parser.parse_demand(self, name: Str, words: [Str]) -> WrittenDemand {
   if words is [word] and not word.has(':') {
     boxes = Quantity.of(parse_count(word))
       else fail Problem { message: "an order takes at least 1 box" }
-    return :by_shade(boxes, Frozen.of([]))
+    return :by_shade(boxes)
   }
 
   if words.is_empty() { fail malformed_order() }
@@ -241,9 +262,6 @@ fn Parser.parse_want(self, word: Str) -> Want {
 
   Want { lot, boxes: quantity }
 }
-
-// What may follow an order's boxes, with the defaults filled in.
-data Terms { opens: Millis, confirmed: Millis, tries: TryNumber, until: Millis? }
 
 // Each term is optional, but their order is fixed.
 fn parse_terms(words: [Str], default_tries: TryNumber) -> Terms {
