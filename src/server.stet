@@ -100,30 +100,7 @@ pub fn Server.receive(edit self, from: Address, message: Message, edit outbox: O
     }
     :prepare(ticket) => @prepare(ticket, edit outbox)
     :settle(lot, id, verdict) => if not @would_skip_successor(lot, from) {
-      for ticket in @settle(lot, id, verdict, edit outbox) {
-        invariant identical(@roster, old @roster)
-        invariant every held_lot, earlier in old @replicas {
-          @replicas.get(held_lot) is some(later) and later.follows(earlier)
-        }
-
-        invariant if (old @replicas).get(lot) is some(earlier) and earlier.is_held_for(id) {
-          @replicas.get(lot) is some(later) and later.verdicts.as_map().get(id) == verdict
-        }
-
-        invariant outbox.follows(old outbox) and every envelope in outbox.since(old outbox) {
-          @may_relay(envelope, (old self).tickets_for(message))
-        }
-
-        prove (old self).tickets_for(message).has(ticket)
-        spec before = self
-        spec sent = outbox
-        @prepare(ticket, edit outbox)
-        prove every envelope in sent.since(old outbox) {
-          @may_relay(envelope, (old self).tickets_for(message))
-        } by {
-          may_still_relay(before, self, envelope, (old self).tickets_for(message))
-        }
-      }
+      @settle_and_give_turns(lot, id, verdict, edit outbox)
     }
     :announce(announced) => {
       roster.adopt(edit @roster, announced)
@@ -183,14 +160,38 @@ fn Server.take_copy(edit self, lot: LotId, replica: Replica, edit outbox: Outbox
   if replica.held is some(held) { @advance(held, edit outbox) }
 }
 
-fn Server.prepare(edit self, ticket: Ticket, edit outbox: Outbox) {
+// Applies a verdict that has come back, and offers the lot to each order that was waiting for it.
+fn Server.settle_and_give_turns(
+  edit self,
+  lot: LotId,
+  id: TryId,
+  verdict: Verdict,
+  edit outbox: Outbox,
+) {
+  spec tickets = (old self).tickets_at(lot)
   claim identical(@roster, old @roster)
   claim if (old self).tracks_holds() { @tracks_holds() }
-  claim outbox.follows(old outbox)
-    and every envelope in outbox.since(old outbox) { @may_relay(envelope, [ticket]) }
-  claim every lot, replica in old @replicas {
-    replica.held is none or @replicas.get(lot)?.held == replica.held
+  claim @has_only_relayed(outbox, old outbox, tickets)
+  claim if (old @replicas).get(lot) is some(replica) and replica.is_held_for(id) {
+    @replicas.get(lot) is some(later) and later.verdicts.as_map().get(id) == verdict
   }
+
+  waiting = @settle(lot, id, verdict, edit outbox)
+  spec settled = self
+  for ticket in waiting {
+    invariant @builds_on(settled) and @has_only_relayed(outbox, old outbox, tickets)
+
+    spec before = self
+    spec sent = outbox.since(old outbox)
+    @prepare(ticket, edit outbox)
+    proof may_still_relay(before, self, sent, tickets)
+  }
+}
+
+fn Server.prepare(edit self, ticket: Ticket, edit outbox: Outbox) {
+  claim @builds_on(old self)
+  claim if (old self).tracks_holds() { @tracks_holds() }
+  claim @has_only_relayed(outbox, old outbox, [ticket])
 
   lot = ticket.line().lot
   edit replica = @replicas.get(lot) else return
@@ -283,13 +284,18 @@ pub spec fn Server.tracks_holds(self) -> Bool {
 pub spec fn Server.tickets_for(self, message: Message) -> [Ticket] {
   match message {
     :prepare(ticket) => [ticket]
-    :settle(lot, _, _) => if @replicas.get(lot) is some(replica) and replica.held is some(held) {
-      [held] + replica.waiting.values()
-    } else {
-      []
-    }
+    :settle(lot, _, _) => @tickets_at(lot)
     :state(_, given) => if given.held is some(held) { [held] } else { [] }
     else => []
+  }
+}
+
+// The order that a lot is held for, and those that wait behind it.
+pub spec fn Server.tickets_at(self, lot: LotId) -> [Ticket] {
+  if @replicas.get(lot) is some(replica) and replica.held is some(held) {
+    [held] + replica.waiting.values()
+  } else {
+    []
   }
 }
 
@@ -326,17 +332,27 @@ pub spec fn Server.may_relay(self, envelope: Envelope, tickets: [Ticket]) -> Boo
   }
 }
 
-// What a server was right to send stays so, while it keeps its roster, its holds and its verdicts.
-proof fn may_still_relay(before: Server, after: Server, envelope: Envelope, tickets: [Ticket]) {
-  require before.may_relay(envelope, tickets)
-  require after.id == before.id and identical(after.roster, before.roster)
-  require every lot, replica in before.replicas {
-    after.replicas.get(lot) is some(later)
-      and later.follows(replica)
-      and (replica.held is none or later.held == replica.held)
-  }
+spec fn Server.has_only_relayed(self, outbox: Outbox, earlier: Outbox, tickets: [Ticket]) -> Bool {
+  outbox.follows(earlier)
+    and every envelope in outbox.since(earlier) { @may_relay(envelope, tickets) }
+}
 
-  claim after.may_relay(envelope, tickets)
+// Whether the server still has the roster, the holds and the verdicts that it had earlier.
+spec fn Server.builds_on(self, earlier: Server) -> Bool {
+  @id == earlier.id
+    and identical(@roster, earlier.roster)
+    and every lot, replica in earlier.replicas {
+      @replicas.get(lot) is some(later)
+        and later.follows(replica)
+        and (replica.held is none or later.held == replica.held)
+    }
+}
+
+// What a server was right to send stays so.
+proof fn may_still_relay(before: Server, after: Server, sent: [Envelope], tickets: [Ticket]) {
+  require after.builds_on(before)
+  require every envelope in sent { before.may_relay(envelope, tickets) }
+  claim every envelope in sent { after.may_relay(envelope, tickets) }
 
   prove every ticket in tickets {
     before.verdict_on(ticket) is none or after.verdict_on(ticket) == before.verdict_on(ticket)
