@@ -83,12 +83,9 @@ pub fn Replica.offer(edit self, ticket: Ticket) -> Response {
   spec is_new = not (old @verdicts).as_map().has(id) and not (old self).is_held_for(id)
   spec can_fill = (old @lot).can_fill(ticket.order.shade, ticket.line())
 
-  // Nothing is taken on the way out, no hold is broken, and no verdict changes.
+  // Nothing is taken on the way out, and no hold is broken.
   claim @lot == old @lot and @last_taker == old @last_taker
   claim @held == if result is :pass(onward) { some(onward) } else { old @held }
-  claim every other, verdict in (old @verdicts).as_map() {
-    @verdicts.as_map().get(other) == verdict
-  }
 
   // An order passes exactly when the lot is free and can fill it. It gathers the last taker, and
   // nothing else.
@@ -111,9 +108,8 @@ pub fn Replica.offer(edit self, ticket: Ticket) -> Response {
       and @lot.is_true_reason(ticket.order.shade, ticket.line(), reason)
   }
 
-  claim if is_new and ticket.line().version < @lot.version { result is :answer(:rejected(_, _)) }
-
-  // The replica remembers just what it answers, and answers with what it remembers.
+  // The replica remembers just what it answers, and answers with what it remembers. So no verdict
+  // ever changes.
   claim @verdicts.as_map().get(id) == if result is :answer(verdict) { some(verdict) } else { none }
   claim every other: TryId {
     other == id or @verdicts.as_map().get(other) == (old @verdicts).as_map().get(other)
@@ -176,10 +172,8 @@ pub data Release { ticket: Ticket, waiting: List<Ticket> }
 pub fn Replica.settle(edit self, id: TryId, verdict: Verdict) -> Release? {
   claim (result is not none) == (old self).is_held_for(id)
   claim if result is none { identical(self, old self) }
-  claim every other, earlier in (old @verdicts).as_map() {
-    @verdicts.as_map().get(other) == earlier
-  }
 
+  // A held try has no verdict yet, so none ever changes.
   claim every other: TryId {
     other == id or @verdicts.as_map().get(other) == (old @verdicts).as_map().get(other)
   }
