@@ -13,10 +13,6 @@ pub type Outcome =
   | unplaced(TryNumber, has: Count)  // The lots of its shade had too few boxes between them.
   | late(TryNumber)  // The time ran out, and this try was never placed or was rejected.
 
-pub fn Outcome.verdict(self) -> read Verdict? {
-  if self is :decided(_, verdict) { verdict } else { none }
-}
-
 // Returns the order as it was placed, if it committed.
 pub fn Outcome.commit(self) -> read Order? {
   if self is :decided(order, :committed(_)) { order } else { none }
@@ -75,9 +71,9 @@ pub type Clerk {
       })
       and (if old @stage is :answered(_) { @stage == old @stage })
   }
-  claim every method except [receive] { @try_number == old @try_number }
+  claim every method except [receive, take_verdict] { @try_number == old @try_number }
   // Only a verdict ends a try that has been placed.
-  claim every method except [receive] {
+  claim every method except [receive, take_verdict] {
     if old @stage is :placed(_) { @stage == old @stage }
   }
   claim every method except [give_up] { @is_out_of_time == old @is_out_of_time }
@@ -183,10 +179,7 @@ pub fn Clerk.give_up(edit self) {
 
   if @stage is :answered(_) { return }
   @is_out_of_time = true
-  if @stage is :reading(_) {
-    @stage = :answered(:late(@try_number))
-    @roster = none
-  }
+  if @stage is :reading(_) { end_order(edit @stage, edit @roster, :late(@try_number)) }
 }
 
 pub fn Clerk.receive(edit self, message: Message, edit outbox: Outbox) {
@@ -246,19 +239,7 @@ pub fn Clerk.receive(edit self, message: Message, edit outbox: Outbox) {
       readings[reading.lot] = reading
       @place_if_ready(edit outbox)
     }
-    :answer(_, verdict) => if @stage is :placed(ticket) {
-      if verdict is :rejected(_, _) and @is_out_of_time {
-        @stage = :answered(:late(@try_number))
-        @roster = none
-      } else if verdict is :rejected(_, :outdated(_, _)) and @try_number < @request.tries {
-        @try_number += 1
-        @stage = :reading(Map())
-        @retry(edit outbox)
-      } else {
-        @stage = :answered(:decided(copy ticket.order.value, verdict))
-        @roster = none
-      }
-    }
+    :answer(_, verdict) => @take_verdict(verdict, edit outbox)
     :announce(announced) => {
       if edit @roster is some(known) { roster.adopt(edit known, announced) }
       outbox.send(:keeper, :heard(@roster?.epoch else announced.epoch))
@@ -309,10 +290,7 @@ fn Clerk.place_if_ready(edit self, edit outbox: Outbox) {
       @stage = :placed(Ticket.new(order))
       @retry(edit outbox)
     }
-    :short(has) => {
-      @stage = :answered(:unplaced(@try_number, has))
-      @roster = none
-    }
+    :short(has) => end_order(edit @stage, edit @roster, :unplaced(@try_number, has))
   }
 }
 
@@ -322,4 +300,33 @@ fn lines_for(request: Request, readings: Map<LotId, Reading>) -> Choice {
     :named(wants) => :enough(wants.map(want => readings[want.lot].line(want.boxes)))
     :by_shade(boxes, lots) => choice.choose(lots.value.map(lot => readings[lot]), boxes)
   }
+}
+
+// What a verdict means for its order.
+type Fate = stands | late | new_try
+
+table fate_of(verdict: Verdict, is_out_of_time: Bool, has_tries_left: Bool) -> Fate {
+  :committed(_)                 | _     | _    => :stands
+  :rejected(_, _)               | true  | _    => :late
+  :rejected(_, :outdated(_, _)) | false | true => :new_try
+  :rejected(_, _)               | false | _    => :stands
+}
+
+fn Clerk.take_verdict(edit self, verdict: Verdict, edit outbox: Outbox) {
+  :placed(ticket) = @stage else return
+  match fate_of(verdict, @is_out_of_time, @try_number < @request.tries) {
+    :stands => end_order(edit @stage, edit @roster, :decided(ticket.order.value, verdict))
+    :late => end_order(edit @stage, edit @roster, :late(@try_number))
+    :new_try => {
+      @try_number += 1
+      @stage = :reading(Map())
+      @retry(edit outbox)
+    }
+  }
+}
+
+// Every order ends here. It isn't a method, since the clerk's claims needn't hold when it's called.
+fn end_order(edit stage: Stage, edit known: Frozen<Roster>?, take outcome: Outcome) {
+  stage = :answered(outcome)
+  known = none
 }

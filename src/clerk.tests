@@ -1,4 +1,4 @@
-import ./helpers { committed_after }
+import ./helpers { committed_after, verdict_of }
 import ./orders { Version, Want }
 import ./roster { ServerId }
 
@@ -50,7 +50,7 @@ test "an outdated order is read and placed again, until its tries run out" {
 
   last: Verdict = :rejected(lot, :outdated(1, 2))
   expect clerk.replies(:answer(2, last)) == []
-  expect clerk.outcome()?.verdict() == last
+  expect verdict_of(clerk.outcome()) == last
 }
 
 test "a commit, a shortage and a wrong shade are final" {
@@ -59,7 +59,7 @@ test "a commit, a shortage and a wrong shade are final" {
     each(committed_after([]), :rejected(lot, :short(0)), :rejected(lot, :wrong_shade))
   expect clerk.replies(:answer(1, verdict)) == []
   expect clerk.replies(:answer(1, outdated)) == []
-  expect clerk.outcome()?.verdict() == verdict
+  expect verdict_of(clerk.outcome()) == verdict
 }
 
 test "late replies to an earlier try change nothing" {
@@ -127,7 +127,7 @@ test "a try that was placed in time may still commit" {
   var clerk = waiting_clerk(2)
   clerk.give_up()
   expect clerk.replies(:answer(1, committed_after([]))) == []
-  expect clerk.outcome()?.verdict() == committed_after([])
+  expect verdict_of(clerk.outcome()) == committed_after([])
 }
 
 test "an order that has its answer isn't given up" {

@@ -1,4 +1,4 @@
-import ./helpers { committed_after }
+import ./helpers { committed_after, verdict_of }
 import ./orders { Quantity, Verdict, Want }
 
 // Three lots of 10 boxes, on two servers each. The last is of another shade.
@@ -34,7 +34,7 @@ fn Cluster.place(edit self, id: Int) -> Verdict? {
   @verdict(id)
 }
 
-fn Cluster.verdict(self, id: Int) -> Verdict? { (try @outcome(OrderId(id))).verdict() }
+fn Cluster.verdict(self, id: Int) -> Verdict? { verdict_of(@outcome(OrderId(id))) }
 
 fn Cluster.boxes(self) -> List<List<Int>> {
   List.filled_by(3, lot => @copies(LotId(lot)).map(each => each.boxes))

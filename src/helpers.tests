@@ -1,4 +1,5 @@
 // What the tests of several modules share.
+import ./clerk { Outcome }
 import ./constraints { Constraints }
 import ./orders { OrderId, Verdict }
 
@@ -9,3 +10,8 @@ pub fn constraints_of(ids: [OrderId]) -> Constraints {
 }
 
 pub fn committed_after(ids: [OrderId]) -> Verdict { :committed(constraints_of(ids)) }
+
+// Returns none if the order has no answer yet, or its answer isn't a verdict.
+pub fn verdict_of(outcome: read Outcome?) -> Verdict? {
+  if outcome is some(:decided(_, verdict)) { verdict } else { none }
+}

@@ -1,6 +1,6 @@
 import random
 import ./audit
-import ./helpers { committed_after }
+import ./helpers { committed_after, verdict_of }
 import ./messages { Message }
 import ./network { DropPercent }
 import ./orders { Refusal, Verdict }
@@ -17,9 +17,7 @@ fn run_text(orders: Str, seed: Int, drop: DropPercent = 30) -> Run {
 }
 
 fn Run.verdicts(self) -> List<Verdict> {
-  @outcomes.map(
-    outcome => copy (outcome.verdict() else panic("an order that names lots is placed"))
-  )
+  @outcomes.map(outcome => verdict_of(outcome) else panic("an order that names lots is placed"))
 }
 
 fn Run.boxes(self) -> List<List<Int>> { @copies.map(copies => copies.map(lot => lot.boxes)) }
