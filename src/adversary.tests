@@ -3,7 +3,7 @@
 import random
 import ./audit
 import ./clerk { Outcome }
-import ./cluster { Cluster }
+import ./cluster { Cluster, Reaction }
 import ./messages { Address, Envelope }
 import ./orders {
   Demand, LotId, Order, OrderId, Refusal, Request, Ticket, TryId, TryNumber, Verdict, Version, Want,
@@ -282,11 +282,13 @@ fn World.give_up(edit self) {
 
 fn World.deliver(edit self, envelope: Envelope) {
   if @overtakes_a_hold(envelope) { @was_hold_overtaken = true }
-  replies = @cluster.deliver(envelope)
+  Reaction { replies, started_new_try } = @cluster.deliver(envelope)
+  expect started_new_try == (envelope.message is :answer(_, _) and not replies.is_empty())
+
   if envelope.to is :clerk(order) and envelope.message is :answer(number, verdict) {
     try_id = TryId { order, number }
     if @outdated_by.has(try_id) and @cluster.outcome(order) is none { @was_old_try_heard = true }
-    if not replies.is_empty() {
+    if started_new_try {
       :rejected(lot, :outdated(_, found)) = verdict else panic("a final verdict was retried")
       expect @outdated_by.put(try_id, (lot, found)) is none
     }

@@ -65,17 +65,25 @@ pub fn Cluster.confirm(edit self, id: OrderId) -> List<Envelope> {
 
 pub fn Cluster.give_up(edit self, id: OrderId) { @clerks[id].give_up() }
 
-pub fn Cluster.deliver(edit self, envelope: Envelope) -> List<Envelope> {
-  var outbox = Outbox.new(envelope.to)
+// What a node did with a message. Only a clerk starts a new try.
+pub data Reaction { replies: List<Envelope>, started_new_try: Bool }
+
+pub fn Cluster.deliver(edit self, envelope: Envelope) -> Reaction {
+  var outbox = Outbox.new(envelope.to), started_new_try = false
   match envelope.to {
     :server(id) => if edit @servers.get(id) is some(server) {
       server.receive(envelope.from, envelope.message, edit outbox)
     }
     :keeper => @keeper.receive(envelope.from, envelope.message)
-    :clerk(id) => @clerks[id].receive(envelope.message, edit outbox)
+    :clerk(id) => {
+      edit clerk = @clerks[id]
+      earlier_try = clerk.try_number
+      clerk.receive(envelope.message, edit outbox)
+      started_new_try = clerk.try_number > earlier_try
+    }
   }
 
-  outbox.envelopes
+  Reaction { replies: outbox.envelopes, started_new_try }
 }
 
 // A node's timer has run out. It sends nothing if it isn't waiting for a reply.

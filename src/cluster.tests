@@ -20,7 +20,7 @@ fn ivory(wants: [(Int, Quantity)]) -> Request {
 fn Cluster.drain(edit self, take envelopes: List<Envelope>) -> List<Envelope> {
   var next = 0
   while envelopes.get(next) is some(envelope) {
-    envelopes.append(@deliver(envelope))
+    envelopes.append(@deliver(envelope).replies)
     next += 1
   }
 
@@ -95,7 +95,7 @@ test "an order commits once, whichever server of its chain fails, and at whateve
   cluster.read(0, ivory([(0, 4), (1, 5)]))
   var in_flight = cluster.confirm(OrderId(0))
   for _ in 0..each(0..=8) {
-    in_flight = in_flight.flat_map(envelope => cluster.deliver(envelope))
+    in_flight = in_flight.flat_map(envelope => cluster.deliver(envelope).replies)
   }
 
   failed = ServerId.first(each(0, 1, 2))
@@ -113,7 +113,7 @@ test "a tail gives no copy until it has heard of its successor, and no lot's las
   expect not cluster.can_spare(head) and not cluster.can_spare(tail)
 
   fetches = cluster.replace(head).filter(envelope => envelope.message is :fetch(_))
-  expect fetches.size == 1 and cluster.deliver(fetches[0]) == []
+  expect fetches.size == 1 and cluster.deliver(fetches[0]).replies == []
   expect not cluster.can_spare(tail)
 
   cluster.recover()
@@ -131,7 +131,8 @@ test "verdicts and constraints outlive all of a lot's first servers" {
     cluster.recover()
   }
 
-  replies = cluster.deliver(Envelope { ..placed, to: :server(ServerId.first(0).replacement()) })
+  again = Envelope { ..placed, to: :server(ServerId.first(0).replacement()) }
+  replies = cluster.deliver(again).replies
   expect replies.map(reply => reply.message) == [:answer(1, committed_after([]))]
   cluster.read(1, ivory([(0, 1)]))
   expect cluster.place(1) == committed_after([OrderId(0)])
@@ -143,14 +144,14 @@ test "an order that starts after another's answer isn't outdated by it, even at 
   cluster.read(0, ivory([(0, 4), (1, 5)]))
   var late = cluster.confirm(OrderId(0))
   while late is not [Envelope { message: :settle(LotId(0), _, _), .. }] {
-    late = late.flat_map(envelope => cluster.deliver(envelope))
+    late = late.flat_map(envelope => cluster.deliver(envelope).replies)
   }
 
   // While the commit is on its way to the first lot's tail, a new tail copies the hold.
   cluster.crash(ServerId.first(0))
   var copying = cluster.replace(ServerId.first(0))
   for _ in 0..2 {
-    copying = copying.flat_map(envelope => cluster.deliver(envelope))
+    copying = copying.flat_map(envelope => cluster.deliver(envelope).replies)
   }
 
   expect cluster.replica(ServerId.first(0).replacement(), LotId(0))?.held is not none

@@ -85,21 +85,10 @@ fn Simulator.perform(edit self, task: Task, plan: Plan, watch: fn(Int, Event)) -
       watch(@agenda.now, :gave_up(id, @cluster.try_number(id), @cluster.outcome(id) is none))
       []
     }
-    :deliver(envelope) => {
-      is_down = envelope.to is :server(id) and not @cluster.is_running(id)
-      watch(@agenda.now, if is_down { :undeliverable(envelope) } else { :delivered(envelope) })
-      replies = @cluster.deliver(envelope)
-
-      // Only a new try follows an answer. The old try's timer would repeat its reads too soon.
-      if envelope.message is :answer(_, _) and not replies.is_empty() {
-        _ = @timers.swap_remove(envelope.to)
-      }
-
-      replies
-    }
+    :deliver(envelope) => @deliver(envelope, watch)
     :retry(node) => {
       if @timers.get(node) != @agenda.now { return [] }  // This timer was stopped.
-      _ = @timers.swap_remove(node)
+      @stop_timer(node)
       @cluster.retry(node)
     }
     :crash(seat) => {
@@ -117,6 +106,21 @@ fn Simulator.perform(edit self, task: Task, plan: Plan, watch: fn(Int, Event)) -
       @cluster.replace(failed)
     }
   }
+}
+
+// Nearly every task is one of these, and a call would add about 1% to a run.
+inline fn Simulator.deliver(
+  edit self,
+  envelope: Envelope,
+  watch: fn(Int, Event),
+) -> List<Envelope> {
+  is_down = envelope.to is :server(id) and not @cluster.is_running(id)
+  watch(@agenda.now, if is_down { :undeliverable(envelope) } else { :delivered(envelope) })
+  reaction = @cluster.deliver(envelope)
+
+  // The old try's timer would send the new one's reads again too soon.
+  if reaction.started_new_try { @stop_timer(envelope.to) }
+  reaction.replies
 }
 
 // A failure is put off while its seat is empty, or while it would destroy a lot's last copy. A seat
@@ -147,6 +151,9 @@ fn Simulator.start_timer(edit self, node: Address) {
   @timers[node] = @agenda.now + retry_ms
   @agenda.add(retry_ms, :retry(node))
 }
+
+// The timer's task stays on the agenda, and does nothing when it's due.
+fn Simulator.stop_timer(edit self, node: Address) { _ = @timers.swap_remove(node) }
 
 fn Simulator.finish(self, plan: Plan) -> Run {
   outcomes = List.filled_by(plan.orders.size, index => {
