@@ -112,12 +112,12 @@ fn resolve_shades(take orders: List<WrittenOrder>, lots: [PlannedLot]) -> List<P
   planned
 }
 
-fn lots_by_shade(lots: [PlannedLot]) -> Map<Text, Frozen<List<LotId>>> {
+fn lots_by_shade(lots: [PlannedLot]) -> Map<Str, Frozen<List<LotId>>> {
   claim every shade, _ in result {
     any lot in lots { lot.opening.shade == shade }
   }
 
-  var shades = Map<Text, Frozen<List<LotId>>>()
+  var shades = Map<Str, Frozen<List<LotId>>>()
   for index, lot in lots {
     edit ids = shades.get_or_insert_by(lot.opening.shade, () => Frozen.of([]))
     ids.edit_value(list => list.push(LotId(index)))
