@@ -19,7 +19,7 @@ table Move        | most_weight: F64 | rarity: Int {
   deliver         | 10.0             | 0
   deliver_old     | 4.0              | 2
   lose            | 4.0              | 1
-  retry           | 6.0              | 1
+  resend          | 6.0              | 1
   next_order      | 1.0              | 1
   fail_or_replace | 4.0              | 1
   ambush          | 1.0              | 3
@@ -250,7 +250,7 @@ fn World.make(edit self, move: Move) {
       if move == :deliver { @deliver(envelope) }
     }
     :deliver_old => if @rng.choice(@ever_sent) is some(envelope) { @deliver(envelope) }
-    :retry => if @rng.choice(@nodes()) is some(node) { @send(@cluster.retry(node)) }
+    :resend => if @rng.choice(@nodes()) is some(node) { @send(@cluster.send_pending(node)) }
     :next_order => if @confirmed < @requests.size and @rng.below(3) > 0 {
       @confirm()
     } else {
@@ -274,8 +274,8 @@ fn World.make(edit self, move: Move) {
 // rare.
 fn World.give_up(edit self) {
   opened = List.filled_by(@requests.size, id => OrderId(id))
-  retrying = opened.filter(id => @cluster.try_number(id) > 1 and @cluster.outcome(id) is none)
-  id = @rng.choice(if retrying.is_empty() { opened } else { retrying }) else return
+  on_later_try = opened.filter(id => @cluster.try_number(id) > 1 and @cluster.outcome(id) is none)
+  id = @rng.choice(if on_later_try.is_empty() { opened } else { on_later_try }) else return
   if @cluster.outcome(id) is none { @out_of_time.add(id) }
   @cluster.give_up(id)
 }
@@ -289,7 +289,7 @@ fn World.deliver(edit self, envelope: Envelope) {
     try_id = TryId { order, number }
     if @outdated_by.has(try_id) and @cluster.outcome(order) is none { @was_old_try_heard = true }
     if started_new_try {
-      :rejected(lot, :outdated(_, found)) = verdict else panic("a final verdict was retried")
+      :rejected(lot, :outdated(_, found)) = verdict else panic("a final verdict led to a new try")
       expect @outdated_by.put(try_id, (lot, found)) is none
     }
   }
@@ -307,7 +307,7 @@ fn World.overtakes_a_hold(self, envelope: Envelope) -> Bool {
 // Lets the orders run to their ends, but replaces servers under commits that are in flight. Single
 // steps hardly ever finish a replacement within one hop.
 fn World.ambush(edit self) {
-  for node in @nodes() { @send(@cluster.retry(node)) }
+  for node in @nodes() { @send(@cluster.send_pending(node)) }
   while @in_flight.pop() is some(envelope) {
     if envelope.message is :settle(lot, _, :committed(_)) and @rng.below(2) == 0 {
       @swap_server_of(lot)
@@ -330,7 +330,7 @@ fn World.swap_server_of(edit self, lot: LotId) {
       if envelope.message is not :prepare(_) { @deliver(envelope) }
     }
 
-    @send(@cluster.retry(:server(id.replacement())))
+    @send(@cluster.send_pending(:server(id.replacement())))
   }
 
   @in_flight = held_up
@@ -367,7 +367,7 @@ fn World.calm_down(edit self) {
   while @confirmed < @requests.size { @confirm() }
   for _round in 0..20 {
     while not @in_flight.is_empty() { @make(:deliver) }
-    for node in @nodes() { @send(@cluster.retry(node)) }
+    for node in @nodes() { @send(@cluster.send_pending(node)) }
     if @in_flight.is_empty() { return }
   }
 
@@ -419,14 +419,14 @@ fn World.expect_fresh_reads(self, outcomes: [Outcome]) {
 fn World.expect_tries_add_up(self, outcomes: [Outcome]) {
   for id, outcome in outcomes {
     request = @requests[id]
-    retries = @outdated_by.count((try_id, _) => try_id.order == OrderId(id))
+    earlier_tries = @outdated_by.count((try_id, _) => try_id.order == OrderId(id))
     expect @did_commit.count((try_id, did) => did and try_id.order == OrderId(id))
       == if outcome is :decided(_, :committed(_)) { 1 } else { 0 }
 
     match outcome {
-      :unplaced(number, _) | :late(number) => expect number == retries + 1
+      :unplaced(number, _) | :late(number) => expect number == earlier_tries + 1
       :decided(order, verdict) => {
-        expect order.try_number == retries + 1
+        expect order.try_number == earlier_tries + 1
         expect order == @placed[TryId { order: OrderId(id), number: order.try_number }]
         if verdict is :rejected(_, :outdated(_, _)) { expect order.try_number == request.tries }
       }
@@ -441,7 +441,7 @@ fn World.expect_tries_add_up(self, outcomes: [Outcome]) {
     })
 
     is_outdated = outcome is :decided(_, :rejected(_, :outdated(_, _)))
-    expect retries + (if is_outdated { 1 } else { 0 }) <= rivals
+    expect earlier_tries + (if is_outdated { 1 } else { 0 }) <= rivals
   }
 }
 
@@ -513,7 +513,7 @@ fn World.expect_rules_held(self) {
 }
 
 // Each world has its own mix of moves, so that some are stormy and others nearly calm.
-fn try_world(take rng: random.Rng) -> World {
+fn run_world(take rng: random.Rng) -> World {
   weights = Move.all.map(move => move.most_weight * rng.float().powi(move.rarity))
   var world = World.new(rng)
   for _ in 0..step_count {
@@ -548,9 +548,9 @@ fn World.has_seen(self, sighting: Sighting) -> Bool {
     :commit_after_two_orders => @ever_sent.any(
       sent => sent.message is :answer(_, :committed(after)) and after.list().size >= 2
     )
-    :outdated_past_first_lot => @late_refusals().any(reason => reason is :outdated(_, _))
-    :short_past_first_lot => @late_refusals().any(reason => reason is :short(_))
-    :wrong_shade_past_first_lot => @late_refusals().has(:wrong_shade)
+    :outdated_past_first_lot => @refusals_past_first_lot().any(reason => reason is :outdated(_, _))
+    :short_past_first_lot => @refusals_past_first_lot().any(reason => reason is :short(_))
+    :wrong_shade_past_first_lot => @refusals_past_first_lot().has(:wrong_shade)
     :copy_with_a_hold =>
       @ever_sent.any(sent => sent.message is :state(_, given) and given.held is not none)
     :commit_overtakes_a_hold => @was_hold_overtaken
@@ -576,7 +576,7 @@ fn World.last_tries_of_late(self) -> List<TryId> {
 }
 
 // The reasons of the rejections that had to release an earlier lot.
-fn World.late_refusals(self) -> List<Refusal> {
+fn World.refusals_past_first_lot(self) -> List<Refusal> {
   @ever_sent.filter_map(sent => {
     :settle(released, _, :rejected(lot, reason)) = sent.message else return none
     if released != lot { reason } else { none }
@@ -587,7 +587,7 @@ test "the rules hold in 16,000 fixed worlds, which reach the hard cases" {
   set_time_limit(300s)
   var counts = Map<Sighting, Int>()
   for seed in 0..16_000 {
-    world = try_world(random.new(seed))
+    world = run_world(random.new(seed))
     for sighting in Sighting.all {
       if world.has_seen(sighting) { counts.increment(sighting) }
     }
@@ -597,5 +597,5 @@ test "the rules hold in 16,000 fixed worlds, which reach the hard cases" {
 }
 
 test "the rules hold in any world" (seed: Int) {
-  for index in 0..5 { _ = try_world(random.stream(seed, index)) }
+  for index in 0..5 { _ = run_world(random.stream(seed, index)) }
 }

@@ -133,7 +133,7 @@ pub spec fn Clerk.may_send(self, envelope: Envelope) -> Bool {
   }
 }
 
-// A new clerk sends its first reads at its first `retry`.
+// A new clerk sends its first reads at its first `send_pending`.
 pub fn Clerk.new(id: OrderId, take request: Request, roster: Frozen<Roster>) -> Clerk {
   claim result.id == id and result.request == request and not result.is_confirmed
   claim not result.is_out_of_time
@@ -233,7 +233,7 @@ pub fn Clerk.receive(edit self, message: Message, edit outbox: Outbox) {
   claim every envelope in outbox.since(old outbox) { @may_send(envelope) }
 
   match message {
-    // A late reply to an earlier try could be stale, or end a try that it isn't about.
+    // A delayed reply to an earlier try could be stale, or end a try that it isn't about.
     :reading(_, number) | :answer(number, _) if number != @try_number => {}
     :reading(reading, _) => if edit @stage is :reading(readings) and not readings.has(reading.lot) {
       readings[reading.lot] = reading
@@ -250,7 +250,7 @@ pub fn Clerk.receive(edit self, message: Message, edit outbox: Outbox) {
 
 // Sends whatever still lacks a reply. Reads go to the tails, which are the first to hear of a
 // commit.
-pub fn Clerk.retry(self, edit outbox: Outbox) {
+pub fn Clerk.send_pending(self, edit outbox: Outbox) {
   claim outbox.follows(old outbox)
   claim every envelope in outbox.since(old outbox) { @may_send(envelope) }
   claim match @stage {
@@ -288,7 +288,7 @@ fn Clerk.place_if_ready(edit self, edit outbox: Outbox) {
       // allow(slow-guard): it's one pass over lines that have just been built.
       order = Order { id: @id, try_number: @try_number, shade: @request.shade, lines }
       @stage = :placed(Ticket.new(order))
-      @retry(edit outbox)
+      @send_pending(edit outbox)
     }
     :short(has) => end_order(edit @stage, edit @roster, :unplaced(@try_number, has))
   }
@@ -320,7 +320,7 @@ fn Clerk.take_verdict(edit self, verdict: Verdict, edit outbox: Outbox) {
     :new_try => {
       @try_number += 1
       @stage = :reading(Map())
-      @retry(edit outbox)
+      @send_pending(edit outbox)
     }
   }
 }

@@ -62,14 +62,14 @@ test "a commit, a shortage and a wrong shade are final" {
   expect verdict_of(clerk.outcome()) == verdict
 }
 
-test "late replies to an earlier try change nothing" {
+test "delayed replies to an earlier try change nothing" {
   var clerk = waiting_clerk(3)
   _ = clerk.replies(:answer(1, outdated))
   if each(false, true) { _ = clerk.replies(reply(2, 1)) }
 
   before = copy clerk
-  late: Message = each(reply(1, 0), :answer(1, outdated), :answer(1, :rejected(lot, :short(0))))
-  expect clerk.replies(late) == [] and clerk == before
+  delayed: Message = each(reply(1, 0), :answer(1, outdated), :answer(1, :rejected(lot, :short(0))))
+  expect clerk.replies(delayed) == [] and clerk == before
 }
 
 // It wants 8 boxes from any of the first `count` lots, and has two tries.
@@ -98,9 +98,9 @@ test "a clerk chooses once it has read every lot, and reads them all again for a
 
 expect choosing_clerk(0).outcome() == :unplaced(1, 0)
 
-fn Clerk.repeats(self) -> List<Message> {
+fn Clerk.pending(self) -> List<Message> {
   var outbox = Outbox.new(:clerk(@id))
-  @retry(edit outbox)
+  @send_pending(edit outbox)
   outbox.envelopes.map(envelope => envelope.message)
 }
 
@@ -108,19 +108,19 @@ test "a clerk that gives up while it reads is late at once, and places nothing" 
   var clerk = choosing_clerk(1)
   clerk.give_up()
   expect clerk.outcome() == :late(1) and clerk.roster is none
-  expect clerk.repeats() == [] and clerk.replies(reply(1, 0)) == []
+  expect clerk.pending() == [] and clerk.replies(reply(1, 0)) == []
   expect clerk.outcome() == :late(1)
 }
 
-test "a clerk that gives up on a placed try repeats it, and is late if it's rejected at all" {
+test "a clerk that gives up on a placed try resends it, and is late if it's rejected at all" {
   var clerk = waiting_clerk(each(1, 2))
-  placed = clerk.repeats()
+  placed = clerk.pending()
   clerk.give_up()
-  expect clerk.outcome() is none and clerk.repeats() == placed
+  expect clerk.outcome() is none and clerk.pending() == placed
 
   verdict: Verdict = each(outdated, :rejected(lot, :short(0)), :rejected(lot, :wrong_shade))
   expect clerk.replies(:answer(1, verdict)) == []
-  expect clerk.outcome() == :late(1) and clerk.repeats() == []
+  expect clerk.outcome() == :late(1) and clerk.pending() == []
 }
 
 test "a try that was placed in time may still commit" {

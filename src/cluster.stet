@@ -54,7 +54,7 @@ pub fn Cluster.open(edit self, id: OrderId, request: Request) -> List<Envelope> 
 
   @clerks[id] = Clerk.new(id, request, @keeper.roster)
   @recent.push(id)
-  @retry(:clerk(id))
+  @send_pending(:clerk(id))
 }
 
 pub fn Cluster.confirm(edit self, id: OrderId) -> List<Envelope> {
@@ -87,12 +87,12 @@ pub fn Cluster.deliver(edit self, envelope: Envelope) -> Reaction {
 }
 
 // A node's timer has run out. It sends nothing if it isn't waiting for a reply.
-pub fn Cluster.retry(self, node: Address) -> List<Envelope> {
+pub fn Cluster.send_pending(self, node: Address) -> List<Envelope> {
   var outbox = Outbox.new(node)
   match node {
-    :server(id) => if @servers.get(id) is some(server) { server.retry(edit outbox) }
-    :keeper => @keeper.retry(edit outbox)
-    :clerk(id) => @clerks[id].retry(edit outbox)
+    :server(id) => if @servers.get(id) is some(server) { server.send_pending(edit outbox) }
+    :keeper => @keeper.send_pending(edit outbox)
+    :clerk(id) => @clerks[id].send_pending(edit outbox)
   }
 
   outbox.envelopes
@@ -143,7 +143,7 @@ pub fn Cluster.replace(edit self, failed: ServerId) -> List<Envelope> {
 
   id = failed.replacement()
   @servers[id] = Server.joining(id, @keeper.roster)
-  @retry(:keeper) + @retry(:server(id))
+  @send_pending(:keeper) + @send_pending(:server(id))
 }
 
 pub fn Cluster.outcome(self, id: OrderId) -> read Outcome? { (try @clerks.get(id)).outcome() }

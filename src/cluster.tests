@@ -74,19 +74,19 @@ test "a clerk asks again for just what was lost, and is quiet once it has its an
   reads = cluster.open(OrderId(0), ivory([(0, 1), (1, 1)]))
   expect cluster.confirm(OrderId(0)) == []
   _ = cluster.drain([reads[0]])
-  expect cluster.retry(clerk) == [reads[1]]
+  expect cluster.send_pending(clerk) == [reads[1]]
 
-  _ = cluster.drain(cluster.retry(clerk))
+  _ = cluster.drain(cluster.send_pending(clerk))
   expect cluster.verdict(0) == committed_after([])
-  expect cluster.retry(clerk) == []
+  expect cluster.send_pending(clerk) == []
 }
 
 // Loses nothing from here on, and runs every timer until nothing more is sent.
 fn Cluster.recover(edit self) {
   loop {
     nodes = @servers.map((id, _) => Address.server(id)) + @clerks.map((id, _) => Address.clerk(id))
-    retries = @retry(:keeper) + nodes.flat_map(node => @retry(node))
-    if @drain(retries).is_empty() { return }
+    pending = @send_pending(:keeper) + nodes.flat_map(node => @send_pending(node))
+    if @drain(pending).is_empty() { return }
   }
 }
 
@@ -142,9 +142,9 @@ test "verdicts and constraints outlive all of a lot's first servers" {
 test "an order that starts after another's answer isn't outdated by it, even at a new tail" {
   var cluster = three_lots()
   cluster.read(0, ivory([(0, 4), (1, 5)]))
-  var late = cluster.confirm(OrderId(0))
-  while late is not [Envelope { message: :settle(LotId(0), _, _), .. }] {
-    late = late.flat_map(envelope => cluster.deliver(envelope).replies)
+  var delayed = cluster.confirm(OrderId(0))
+  while delayed is not [Envelope { message: :settle(LotId(0), _, _), .. }] {
+    delayed = delayed.flat_map(envelope => cluster.deliver(envelope).replies)
   }
 
   // While the commit is on its way to the first lot's tail, a new tail copies the hold.
@@ -156,7 +156,7 @@ test "an order that starts after another's answer isn't outdated by it, even at 
 
   expect cluster.replica(ServerId.first(0).replacement(), LotId(0))?.held is not none
 
-  _ = cluster.drain(late)
+  _ = cluster.drain(delayed)
   if cluster.verdict(0) is none { cluster.recover() }
   expect cluster.verdict(0) == committed_after([])
 

@@ -10,7 +10,7 @@ pub type Keeper {
 
 pub fn Keeper.new(roster: Frozen<Roster>) -> Keeper { Keeper { roster } }
 
-// The new roster goes out to `audience` at the next `retry`.
+// The new roster goes out to `audience` at the next `send_pending`.
 pub fn Keeper.replace(edit self, failed: ServerId, audience: [Address]) {
   claim roster.is_replacement(old @roster.value, @roster.value, failed)
   claim every node in audience { @unaware.has(node) }
@@ -32,7 +32,7 @@ pub fn Keeper.receive(edit self, from: Address, message: Message) {
   if epoch == @roster.epoch { _ = @unaware.swap_remove(from) }
 }
 
-pub fn Keeper.retry(self, edit outbox: Outbox) {
+pub fn Keeper.send_pending(self, edit outbox: Outbox) {
   claim outbox.since(old outbox).map(envelope => envelope.to) == @unaware.keys()
   claim every envelope in outbox.since(old outbox) { envelope.message == :announce(@roster) }
 

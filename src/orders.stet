@@ -6,8 +6,8 @@ import ./constraints { Constraints }
 pub type OrderId = distinct Int
 pub type LotId = distinct Int
 
-// An order that's outdated may be placed again. Servers decide each try by itself, so that a late
-// message about one can't be taken for another's.
+// An order that's outdated may be placed again. Servers decide each try by itself, so that a
+// delayed message about one can't be taken for another's.
 pub type TryNumber = Int where 1 <= it <= 1_000_000
 pub data TryId { order: OrderId, number: TryNumber }
 

@@ -35,7 +35,7 @@ pub fn Server.new(
   Server { id, replicas, roster }
 }
 
-// A replacement starts with nothing, and asks for its lots at its first `retry`.
+// A replacement starts with nothing, and asks for its lots at its first `send_pending`.
 pub fn Server.joining(id: ServerId, roster: Frozen<Roster>) -> Server {
   claim result.replicas.is_empty() and result.tracks_holds()
 
@@ -113,8 +113,8 @@ pub fn Server.receive(edit self, from: Address, message: Message, edit outbox: O
 }
 
 // Sends each held order out again. That also recovers a lost verdict, which the next server
-// repeats.
-pub fn Server.retry(self, edit outbox: Outbox) {
+// gives again.
+pub fn Server.send_pending(self, edit outbox: Outbox) {
   claim every envelope in outbox.since(old outbox) { @may_send(envelope, []) }
   claim every lot in @busy {
     @replicas.get(lot)?.held is some(held) and any envelope in outbox.since(old outbox) {
@@ -135,7 +135,7 @@ pub fn Server.retry(self, edit outbox: Outbox) {
 }
 
 // A verdict that was sent by an older roster can miss a new tail. If it went on, the customer could
-// be answered while that tail still gave out the old version. The retries bring it back in order.
+// be answered while that tail still gave out the old version. Resending brings it back in order.
 fn Server.would_skip_successor(self, lot: LotId, sender: Address) -> Bool {
   claim result != @is_way_back(lot, sender)
 
@@ -154,7 +154,8 @@ fn Server.give_copy(edit self, lot: LotId, asker: Address, edit outbox: Outbox) 
 fn Server.take_copy(edit self, lot: LotId, replica: Replica, edit outbox: Outbox) {
   require replica.is_of(lot)
 
-  if not @missing.has(lot) { return }  // A late copy would undo what has happened since the first.
+  // A delayed copy would undo what has happened since the first.
+  if not @missing.has(lot) { return }
   _ = @missing.swap_remove(lot)
   @replicas[lot] = replica
   if replica.held is some(held) { @advance(held, edit outbox) }
@@ -275,7 +276,7 @@ pub spec fn Server.can_take(self, ticket: Ticket) -> Bool {
     and replica.lot.can_fill(ticket.order.shade, ticket.line())
 }
 
-// Whether `retry` will see every hold. That's not so partway through a step.
+// Whether `send_pending` will see every hold. That's not so partway through a step.
 pub spec fn Server.tracks_holds(self) -> Bool {
   every lot: LotId { @busy.has(lot) == (@replicas.get(lot)?.held is not none) }
 }

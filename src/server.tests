@@ -45,9 +45,9 @@ fn Server.replies(
   sent(outbox)
 }
 
-fn Server.retries(self) -> List<(Address, Message)> {
+fn Server.pending(self) -> List<(Address, Message)> {
   var outbox = Outbox.new(:server(@id))
-  @retry(edit outbox)
+  @send_pending(edit outbox)
   sent(outbox)
 }
 
@@ -76,13 +76,13 @@ test "a held order is sent again until its verdict comes, and then the next one 
   var head = server(0)
   _ = head.replies(:prepare(ticket(0)))
   expect head.replies(:prepare(ticket(0, OrderId(8)))) == []
-  expect head.retries() == to_server(1, :prepare(ticket(0)))
+  expect head.pending() == to_server(1, :prepare(ticket(0)))
 
   rejected: Verdict = :rejected(second_lot, :wrong_shade)
   next = to_server(1, :prepare(ticket(0, OrderId(8))))
   expect head.replies(:settle(first_lot, first_try, rejected), from: node(1))
     == [(:clerk(order), :answer(1, rejected)), next[0]]
-  expect head.retries() == next
+  expect head.pending() == next
 }
 
 test "a read gives the committed count and version, and not a held order's" {
@@ -95,7 +95,7 @@ test "a read gives the committed count and version, and not a held order's" {
     == [(:clerk(order), :reading(Reading { lot: first_lot, boxes: 6, version: 1 }, 2))]
 }
 
-test "a verdict says which try it's on, and a late one doesn't settle the next try" {
+test "a verdict says which try it's on, and a delayed one doesn't settle the next try" {
   var head = server(0)
   rejected: Verdict = :rejected(second_lot, :outdated(0, 1))
   _ = head.replies(:prepare(ticket(0)))

@@ -8,7 +8,8 @@ import ./plan { Plan }
 import ./roster { Chain, ServerId }
 import ./stock { Lot }
 
-const retry_ms = 200
+const resend_ms = 200       // How long a node waits for a reply.
+const put_off_ms = 200      // How long an overdue failure waits for its next chance.
 const replacement_ms = 300  // How long it takes to notice a failure and start a new server.
 
 pub data Failure { server: ServerId, at: Int, replaced_at: Int }
@@ -59,9 +60,9 @@ type Task =
   | confirm(OrderId)
   | give_up(OrderId)
   | deliver(Envelope)
-  | retry(Address)
+  | resend(Address)
   | crash(seat: Size)
-  | retry_crash(seat: Size)
+  | overdue_crash(seat: Size)
   | replace(ServerId)
 
 type Simulator {
@@ -71,7 +72,7 @@ type Simulator {
   failures: List<Failure> = [],
   overdue: Map<Size, Int> = Map(),  // How many failures have been put off, in each seat.
   agenda: Agenda = Agenda {},
-  timers: Map<Address, Int> = Map(),  // When each node's next retry is due.
+  timers: Map<Address, Int> = Map(),  // When each node is next due to resend.
 }
 
 // Returns the messages that the task made a node send.
@@ -86,18 +87,18 @@ fn Simulator.perform(edit self, task: Task, plan: Plan, watch: fn(Int, Event)) -
       []
     }
     :deliver(envelope) => @deliver(envelope, watch)
-    :retry(node) => {
+    :resend(node) => {
       if @timers.get(node) != @agenda.now { return [] }  // This timer was stopped.
       @stop_timer(node)
-      @cluster.retry(node)
+      @cluster.send_pending(node)
     }
     :crash(seat) => {
       @overdue.increment(seat)
-      if @overdue[seat] == 1 { @try_crash(seat, watch) }
+      if @overdue[seat] == 1 { @crash_or_put_off(seat, watch) }
       []
     }
-    :retry_crash(seat) => {
-      @try_crash(seat, watch)
+    :overdue_crash(seat) => {
+      @crash_or_put_off(seat, watch)
       []
     }
     :replace(failed) => {
@@ -118,14 +119,14 @@ inline fn Simulator.deliver(
   watch(@agenda.now, if is_down { :undeliverable(envelope) } else { :delivered(envelope) })
   reaction = @cluster.deliver(envelope)
 
-  // The old try's timer would send the new one's reads again too soon.
+  // The old try's timer would resend the new one's reads too soon.
   if reaction.started_new_try { @stop_timer(envelope.to) }
   reaction.replies
 }
 
 // A failure is put off while its seat is empty, or while it would destroy a lot's last copy. A seat
-// has one retry on the agenda, however many of its failures are overdue.
-fn Simulator.try_crash(edit self, seat: Size, watch: fn(Int, Event)) {
+// has one `:overdue_crash` on the agenda, however many of its failures are overdue.
+fn Simulator.crash_or_put_off(edit self, seat: Size, watch: fn(Int, Event)) {
   server = @seats[seat]
   if @cluster.can_spare(server) {
     watch(@agenda.now, :failed(server))
@@ -135,7 +136,7 @@ fn Simulator.try_crash(edit self, seat: Size, watch: fn(Int, Event)) {
     @overdue[seat] -= 1
   }
 
-  if @overdue[seat] > 0 { @agenda.add(retry_ms, :retry_crash(seat)) }
+  if @overdue[seat] > 0 { @agenda.add(put_off_ms, :overdue_crash(seat)) }
 }
 
 // Any message may be lost, so sending one starts its sender's timer.
@@ -148,8 +149,8 @@ fn Simulator.send(edit self, envelope: Envelope, watch: fn(Int, Event)) {
 
 fn Simulator.start_timer(edit self, node: Address) {
   if @timers.has(node) { return }
-  @timers[node] = @agenda.now + retry_ms
-  @agenda.add(retry_ms, :retry(node))
+  @timers[node] = @agenda.now + resend_ms
+  @agenda.add(resend_ms, :resend(node))
 }
 
 // The timer's task stays on the agenda, and does nothing when it's due.
@@ -157,7 +158,7 @@ fn Simulator.stop_timer(edit self, node: Address) { _ = @timers.swap_remove(node
 
 fn Simulator.finish(self, plan: Plan) -> Run {
   outcomes = List.filled_by(plan.orders.size, index => {
-    copy (@cluster.outcome(OrderId(index)) else panic("a clerk retries until it has an answer"))
+    copy (@cluster.outcome(OrderId(index)) else panic("a clerk resends until it has an answer"))
   })
 
   copies = List.filled_by(plan.lots.size, index => @cluster.copies(LotId(index)))
