@@ -8,6 +8,7 @@ import ./messages { Address, Envelope }
 import ./orders {
   Demand, LotId, Order, OrderId, Refusal, Request, Ticket, TryId, TryNumber, Verdict, Version, Want,
 }
+import ./replica { Replica }
 import ./roster { Chain, ServerId }
 import ./stock { Lot }
 
@@ -216,29 +217,27 @@ fn World.expect_one_fate(edit self, try_id: TryId, verdict: Verdict) {
   expect not @did_commit.any(
     (other, did) => did and other.order == try_id.order and other != try_id
   )
-  for lot in @lots_of(try_id) {
-    for id in @lineages[Int(lot)] {
-      replica = @cluster.replica(id, lot) else continue
-      expect replica.is_held_for(try_id) or replica.verdicts.get(try_id) == verdict
-    }
-  }
+  @for_each_replica(try_id, replica => {
+    expect replica.is_held_for(try_id) or replica.verdicts.get(try_id) == verdict
+  })
 }
 
 // A commit skips no replica on its way back, so all of them have it before the customer is told.
 fn World.expect_applied_everywhere(self, try_id: TryId) {
-  for lot in @lots_of(try_id) {
-    for id in @lineages[Int(lot)] {
-      replica = @cluster.replica(id, lot) else continue
-      expect replica.verdicts.get(try_id) is some(:committed(_))
-    }
-  }
+  @for_each_replica(try_id, replica => {
+    expect replica.verdicts.get(try_id) is some(:committed(_))
+  })
 }
 
 fn World.expect_released_everywhere(self, try_id: TryId) {
+  @for_each_replica(try_id, replica => { expect not replica.is_held_for(try_id) })
+}
+
+// Visits every finished copy of the try's lots that's on a running server.
+fn World.for_each_replica(self, try_id: TryId, visit: fn(Replica)) {
   for lot in @lots_of(try_id) {
     for id in @lineages[Int(lot)] {
-      replica = @cluster.replica(id, lot) else continue
-      expect not replica.is_held_for(try_id)
+      if @cluster.replica(id, lot) is some(replica) { visit(replica) }
     }
   }
 }

@@ -1,28 +1,25 @@
 import ./helpers { committed_after, verdict_of }
-import ./orders { Version, Want }
+import ./orders { Demand, Version, Want }
 import ./roster { ServerId }
+
+const lot = LotId(0)
+const one_box: Demand = :named([Want { lot, boxes: 1 }])
+const outdated: Verdict = :rejected(lot, :outdated(0, 1))
 
 fn reply(number: TryNumber, version: Version, boxes: Count = 9, from: Int = 0) -> Message {
   :reading(Reading { lot: LotId(from), boxes, version }, number)
 }
 
-fn answered_clerk(server: ServerId) -> Clerk {
-  request = Request { shade: "ivory", demand: :named([Want { lot: LotId(0), boxes: 1 }]) }
-  var clerk = Clerk.new(OrderId(0), request, Frozen.of(Roster.new([[server]])))
-  var outbox = Outbox.new(:clerk(OrderId(0)))
-  clerk.receive(reply(1, 0), edit outbox)
-  clerk.confirm(edit outbox)
-  clerk.receive(:answer(1, committed_after([])), edit outbox)
-  expect clerk.outcome() is not none
-  clerk
+// There are two lots, each on a server of its own.
+fn new_clerk(demand: Demand, tries: TryNumber = 1, seats: [Size] = [0, 1]) -> Clerk {
+  roster = Roster.new(seats.map(seat => [ServerId.first(seat)]))
+  Clerk.new(OrderId(0), Request { shade: "ivory", demand, tries }, Frozen.of(roster))
 }
 
-test "a clerk that has its answer keeps nothing of its roster" {
-  expect answered_clerk(ServerId.first(0)) == answered_clerk(ServerId.first(1))
+fn Clerk.go_ahead(edit self) {
+  var outbox = Outbox.new(:clerk(@id))
+  @confirm(edit outbox)
 }
-
-const lot = LotId(0)
-const outdated: Verdict = :rejected(lot, :outdated(0, 1))
 
 fn Clerk.replies(edit self, message: Message) -> List<Message> {
   var outbox = Outbox.new(:clerk(@id))
@@ -30,14 +27,37 @@ fn Clerk.replies(edit self, message: Message) -> List<Message> {
   outbox.envelopes.map(envelope => envelope.message)
 }
 
+fn Clerk.pending(self) -> List<Message> {
+  var outbox = Outbox.new(:clerk(@id))
+  @send_pending(edit outbox)
+  outbox.envelopes.map(envelope => envelope.message)
+}
+
 // It has placed its first try, on version 0.
 fn waiting_clerk(tries: TryNumber) -> Clerk {
-  request = Request { shade: "ivory", demand: :named([Want { lot, boxes: 1 }]), tries }
-  var clerk = Clerk.new(OrderId(0), request, Frozen.of(Roster.new([[ServerId.first(0)]])))
-  var outbox = Outbox.new(:clerk(OrderId(0)))
-  clerk.confirm(edit outbox)
+  var clerk = new_clerk(one_box, tries)
+  clerk.go_ahead()
   expect clerk.replies(reply(1, 0)) is [:prepare(_)]
   clerk
+}
+
+// It wants 8 boxes from any of the first `count` lots, and has two tries.
+fn choosing_clerk(count: Size) -> Clerk {
+  var clerk = new_clerk(:by_shade(8, Frozen.of(List.filled_by(count, index => LotId(index)))), 2)
+  clerk.go_ahead()
+  clerk
+}
+
+test "a clerk that has its answer keeps nothing of its roster" {
+  var clerks = [new_clerk(one_box, seats: [0, 1]), new_clerk(one_box, seats: [1, 0])]
+  for edit clerk in clerks {
+    _ = clerk.replies(reply(1, 0))
+    clerk.go_ahead()
+    _ = clerk.replies(:answer(1, committed_after([])))
+    expect clerk.outcome() is not none
+  }
+
+  expect clerks[0] == clerks[1]
 }
 
 test "an outdated order is read and placed again, until its tries run out" {
@@ -72,17 +92,6 @@ test "delayed replies to an earlier try change nothing" {
   expect clerk.replies(delayed) == [] and clerk == before
 }
 
-// It wants 8 boxes from any of the first `count` lots, and has two tries.
-fn choosing_clerk(count: Size) -> Clerk {
-  lots = Frozen.of(List.filled_by(count, index => LotId(index)))
-  request = Request { shade: "ivory", demand: :by_shade(8, lots), tries: 2 }
-  roster = Roster.new([[ServerId.first(0)], [ServerId.first(1)]])
-  var clerk = Clerk.new(OrderId(0), request, Frozen.of(roster))
-  var outbox = Outbox.new(:clerk(OrderId(0)))
-  clerk.confirm(edit outbox)
-  clerk
-}
-
 test "a clerk chooses once it has read every lot, and reads them all again for a new try" {
   var clerk = choosing_clerk(2)
   expect clerk.replies(reply(1, 0, boxes: 30, from: 1)) == []
@@ -97,12 +106,6 @@ test "a clerk chooses once it has read every lot, and reads them all again for a
 }
 
 expect choosing_clerk(0).outcome() == :unplaced(1, 0)
-
-fn Clerk.pending(self) -> List<Message> {
-  var outbox = Outbox.new(:clerk(@id))
-  @send_pending(edit outbox)
-  outbox.envelopes.map(envelope => envelope.message)
-}
 
 test "a clerk that gives up while it reads is late at once, and places nothing" {
   var clerk = choosing_clerk(1)

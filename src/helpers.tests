@@ -1,7 +1,9 @@
 // What the tests of several modules share.
 import ./clerk { Outcome }
 import ./constraints { Constraints }
-import ./orders { OrderId, Verdict }
+import ./orders { OrderId, TryId, Verdict }
+
+pub fn first_try(order: Int) -> TryId { TryId { order: OrderId(order), number: 1 } }
 
 pub fn constraints_of(ids: [OrderId]) -> Constraints {
   var after = Constraints.new()

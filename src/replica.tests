@@ -1,12 +1,10 @@
-import ./helpers { committed_after, constraints_of }
+import ./helpers { committed_after, constraints_of, first_try }
 import ./orders { Line, LotId, Order, Quantity, Version }
 
 const committed: Verdict = committed_after([])
 const rejected_elsewhere: Verdict = :rejected(LotId(1), :wrong_shade)
 
 fn ten_boxes() -> Replica { Replica.new(Lot.new("ivory", 10)) }
-
-fn first_try(id: Size) -> TryId { TryId { order: OrderId(id), number: 1 } }
 
 fn ticket(id: Size, boxes: Quantity, version: Version) -> Ticket {
   lines: List<Line> = [Line { lot: LotId(0), boxes, version }]

@@ -1,6 +1,5 @@
-import ./orders { LotId, OrderId }
-
-fn first_try(id: Int) -> TryId { TryId { order: OrderId(id), number: 1 } }
+import ./helpers { first_try }
+import ./orders { LotId }
 
 fn short(has: Int) -> Verdict { :rejected(LotId(0), :short(has)) }
 
