@@ -6,6 +6,26 @@ check() {
   timeout 60 "$PROGRAM" run plan "$@" > report  # Each of these needs just a few seconds.
   awk '
     function broken(why) { print why ": " $0; failed = 1; exit 1 }
+
+    # These two fill `wants` with each LOT:BOXES of an order, and return how many there are.
+    function named_wants(words, wants,    i, count) {
+      for (i = 4; i in words; i++) if (words[i] ~ /:/) wants[++count] = words[i]
+      return count
+    }
+
+    # An order by shade is replayed from the lots that its row says it chose.
+    function chosen_wants(words, wants,    i, count, needed, want) {
+      needed = words[4]
+      for (i = 4; i <= NF && $i != "after"; i++) {
+        wants[++count] = $i
+        split($i, want, ":")
+        if (shade[want[1]] != words[3]) broken("the wrong shade")
+        needed -= want[2]
+      }
+      if (needed) broken("not the boxes that it asked for")
+      return count
+    }
+
     FILENAME == "plan" {
       if ($1 == "lot") { boxes[$2] = $4; shade[$2] = $3; lots++ }
       if ($1 == "order") { order[$2] = $0; orders++ }
@@ -18,19 +38,11 @@ check() {
       if (!due[$2]) broken("not committed, or listed twice")
       due[$2] = 0
       replayed++
-      count = split(order[$2], words, " ")
-      if (words[4] !~ /:/) {  # An order by shade is replayed from the lots that it chose.
-        needed = words[4]
-        for (count = 3; count < NF && $(count + 1) != "after"; count++) {
-          split(words[count + 1] = $(count + 1), want, ":")
-          if (shade[want[1]] != words[3]) broken("the wrong shade")
-          needed -= want[2]
-        }
-        if (needed) broken("not the boxes that it asked for")
-      }
+      split(order[$2], words, " ")
+      count = words[4] ~ /:/ ? named_wants(words, wants) : chosen_wants(words, wants)
       after = ""
-      for (i = 4; i <= count; i++) {
-        if (split(words[i], want, ":") != 2) continue
+      for (i = 1; i <= count; i++) {
+        split(wants[i], want, ":")
         lot = want[1]
         if ((boxes[lot] -= want[2]) < 0) broken("overdrawn")
         if (version[lot]++ && !index(after " ", " " taker[lot] " ")) after = after " " taker[lot]
