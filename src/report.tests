@@ -3,6 +3,7 @@
 import server/scenarios
 import ./main { calm, output_of, rows_of, showroom }
 
+const first: Str = embed "../examples/first.plan"
 const rush: Str = embed "../examples/rush.plan"
 const quotes: Str = embed "../examples/quotes.plan"
 const saved_reports = embed "../test/reports/"
@@ -18,7 +19,17 @@ pub fn expect_report(report: Str, name: Str, rows: [Text]) {
 
 // ---- The examples
 
-test "the example prints its outcomes, their sequence and the stock" with scenarios {
+test "the example that README.md begins with prints what's shown there" with scenarios {
+  report = output_of(first, options: "")
+  expect_report(report, "first", [
+    "terrace rejected short: B has only 20 boxes",
+    "hall rejected outdated: it read B at version 1, and found 2",
+    "2. porch takes B:5 after kitchen",
+    "Messages: 45 sent, 4 dropped, 1 repeated",
+  ])
+}
+
+test "the showroom prints its outcomes, their sequence and the stock" with scenarios {
   report = output_of(showroom)
   expect_report(report, "showroom", [
     "s1 failed at 50 ms replaced by s1#2 at 350 ms",
