@@ -46,10 +46,10 @@ It prints this report:
 
     Messages: 45 sent, 4 dropped, 1 repeated
 
-The kitchen's order *committed*, which means that it took its boxes, although s1 failed meanwhile and
-was replaced by a new server, s1#2. The terrace wanted more than B had left, so it took nothing from
-A either. A lot's *version* is the number of orders that have taken from it. The porch took from B
-after the hall had looked, so the hall was rejected as *outdated*. "One at a time" lists the
+The kitchen's order *committed*, which means that it took its boxes, although s1 failed meanwhile
+and was replaced by a new server, s1#2. The terrace wanted more than B had left, so it took nothing
+from A either. A lot's *version* is the number of orders that have taken from it. The porch took
+from B after the hall had looked, so the hall was rejected as *outdated*. "One at a time" lists the
 committed orders in a sequence that leaves exactly the final stock.
 
 ## The commands
